@@ -1,0 +1,25 @@
+# Notes
+
+## Open questions about the spec
+- **What does it mean to depend on a gateway?** A route may cross a gateway that has a stand-in, or
+  one that has none. Both are marked, and the second more strongly.
+- **Can trims differ in more than which controllers they have?** Taken as no. A controller joins the
+  same buses in every trim that has it, and a model has one modem. A controller that's wired in two
+  ways has to be listed twice, under two names.
+- **Does a forwarding controller forward between all of its buses?** Taken as yes, in both
+  directions.
+- **Which comes first, short bars or few crossings?** Few crossings, since a crossing can be misread.
+
+## Rules that must always hold
+1. A dot appears wherever a controller joins a bus, and nowhere else.
+2. A route starts at the modem, follows real connections, and passes only through controllers that
+   forward and that the trim has.
+3. No route crosses more gateways than it has to.
+4. A controller is marked unreachable exactly when no route leads to it.
+5. A gateway is called the only way to a controller exactly when losing it would cut that one off.
+6. A controller is in the same place on every trim's sheet.
+7. No box or tap lies on another controller's box or tap.
+
+## Other rules
+- The modem sends on all of its buses, whether or not it forwards, and isn't counted as a gateway.
+- In a trim that lacks the modem, every controller is unreachable.
