@@ -1,0 +1,28 @@
+// A car model's network: its buses, the controllers that join them, and the trims that have each.
+
+// Buses, controllers and trims are known by their positions in a Car's lists.
+pub type BusId = Size
+pub type ControllerId = Size
+pub type TrimId = Size
+
+pub data Controller { name: Text, buses: List<BusId>, forwards: Bool, trims: List<TrimId> }
+
+pub data Car {
+  model: Text,
+  trims: List<Text>,
+  buses: List<Text>,
+  controllers: List<Controller>,
+  modem: ControllerId,
+}
+  where modem < controllers.size,
+    every controller in controllers {
+      every bus in controller.buses { bus < buses.size }
+    }
+
+pub fn Car.joins(self, controller: ControllerId, bus: BusId) -> Bool {
+  @controllers[controller].buses.has(bus)
+}
+
+pub fn Car.is_fitted(self, controller: ControllerId, trim: TrimId) -> Bool {
+  @controllers[controller].trims.has(trim)
+}

@@ -1,0 +1,81 @@
+// Reads the JSON file in which the update group lists a model's buses and controllers.
+import json { Json }
+import unicode
+import ./car { Car, Controller }
+
+type Name = Text
+  where not unicode.trim(it).is_empty(), "can't be blank",
+    not it.chars.any(char => char.is_unsafe_to_print()), "can't contain control characters"
+
+type TrimNames = List<Name> where it.size > 0, "needs at least one trim, or else leave it out"
+
+data Listing is Json {
+  model: Name,
+  modem: Name,
+  trims: TrimNames = ["Standard"],
+  buses: List<Name>,
+  controllers: List<ListedController>,
+}
+
+data ListedController is Json {
+  name: Name,
+  buses: List<Name>,
+  forwards: Bool = false,
+  trims: TrimNames? = none,  // Every trim has a controller that names none.
+}
+
+pub data Mistake { message: Text }
+
+// The names of one kind of thing, with the position of each.
+type Names { kind: Text, positions: Map<Text, Size> }
+
+fn Names.new(kind: Str, names: [Name]) -> Names {
+  var positions = Map<Text, Size>()
+  for position, name in names {
+    key = unicode.name_key(name)
+    if positions.has(key) {
+      fail Mistake { message: "the {kind} \"{name}\" is listed twice" }
+    }
+
+    positions[key] = position
+  }
+
+  Names { kind, positions }
+}
+
+// `user` is whatever mentions the name, for the message.
+fn Names.find(self, name: Str, user: Str) -> Size {
+  @positions.get(unicode.name_key(name))
+    else fail Mistake { message: "{user} names the {@kind} \"{name}\", which isn't listed" }
+}
+
+fn Names.find_each(self, names: [Name], user: Str) -> List<Size> {
+  var found = Set<Size>()
+  for name in names {
+    if not found.add(@find(name, user)) {
+      fail Mistake { message: "{user} names the {@kind} \"{name}\" twice" }
+    }
+  }
+
+  found.keys()
+}
+
+pub fn parse(source: [u8]) -> Car {
+  listing = json.decode_strict<Listing>(source) catch e { fail Mistake { message: "{e}" } }
+  trims = Names("trim", listing.trims)
+  buses = Names("bus", listing.buses)
+  controllers = Names("controller", listing.controllers.map(listed => listed.name))
+
+  Car {
+    model: listing.model,
+    trims: listing.trims.map(name => copy name[..]),
+    buses: listing.buses.map(name => copy name[..]),
+    controllers: listing.controllers.map(listed => Controller {
+      name: listed.name,
+      buses: buses.find_each(listed.buses, "\"{listed.name}\""),
+      forwards: listed.forwards,
+      trims: trims.find_each(listed.trims else listing.trims, "\"{listed.name}\""),
+    }),
+    modem: controllers.find(listing.modem, "\"modem\""),
+  }
+}

@@ -1,0 +1,69 @@
+const small: Str = embed "../examples/small.json"
+
+// The message for the small example with one piece of it replaced.
+fn mistake_with(piece: Str, replacement: Str) -> Text {
+  expect small.contains(piece)
+  _ = parse(small.replace(piece, replacement)) catch mistake { return mistake.message }
+  "no mistake"
+}
+
+test "names become positions" {
+  car = parse(small)
+  expect car.model == "Wren" and car.trims == ["Base", "Plus"] and car.modem == 0
+  expect car.buses == ["Backbone", "Body CAN", "Door LIN"]
+  expect car.controllers[4]
+    == Controller { name: "Door", buses: [1, 2], forwards: true, trims: [1] }
+}
+
+test "a controller is in every trim and doesn't forward, unless it says otherwise" {
+  expect parse(small).controllers[3]
+    == Controller { name: "Lights", buses: [1, 2], forwards: false, trims: [0, 1] }
+}
+
+test "a model that lists no trims has one" {
+  car = parse(`{"model":"M","modem":"A","buses":[],"controllers":[{"name":"A","buses":[]}]}`)
+  expect car.trims == ["Standard"] and car.is_fitted(0, 0)
+}
+
+test "names match whatever their case" {
+  expect parse(small.replace(`"modem": "Modem"`, `"modem": "RADIO "`)).modem == 1
+}
+
+test "a name that isn't listed is refused" {
+  expect mistake_with(`["Door LIN"]`, `["Dor LIN"]`)
+    == `"Mirror" names the bus "Dor LIN", which isn't listed`
+  expect mistake_with(`["Plus"]`, `["Max"]`) == `"Door" names the trim "Max", which isn't listed`
+  expect mistake_with(`"modem": "Modem"`, `"modem": "TCU"`)
+    == `"modem" names the controller "TCU", which isn't listed`
+}
+
+test "a repeated name is refused" {
+  expect mistake_with(`"Radio"`, `"mirror"`) == `the controller "Mirror" is listed twice`
+  expect mistake_with(`"Base"`, `"Plus"`) == `the trim "Plus" is listed twice`
+  expect mistake_with(`"Backbone", "Body CAN", `, `"Backbone", "Backbone", `)
+    == `the bus "Backbone" is listed twice`
+  expect mistake_with(`["Door LIN"]`, `["Door LIN", "Door LIN"]`)
+    == `"Mirror" names the bus "Door LIN" twice`
+}
+
+test "a mistake in the JSON says where it is" {
+  expect mistake_with(`"forwards": true}`, `"forward": true}`)
+    == `"controllers[2]": line 9: forward isn't allowed here. Did you mean forwards?`
+  expect mistake_with(`"Radio"`, `" "`) == `"controllers[1].name": can't be blank`
+  expect mistake_with(`"Radio"`, `"Ra\ndio"`)
+    == `"controllers[1].name": can't contain control characters`
+  expect mistake_with(`["Plus"]`, `[]`)
+    == `"controllers[4].trims": needs at least one trim, or else leave it out`
+  expect mistake_with(`"Wren",`, `"Wren"`)
+    == `must be JSON, but has a syntax error at line 3, column 3`
+}
+
+test "damaged input is read or refused, and never panics" (position: u16, new_byte: u8?) {
+  var source = copy small.bytes
+  index = Int(position) % source.size
+  if new_byte is some(byte) { source[index] = byte } else { source.truncate(index) }
+  _ = parse(source) catch mistake {
+    expect not mistake.message.is_empty()
+    return
+  }
+}
