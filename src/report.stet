@@ -1,0 +1,28 @@
+// Writes a trim's routes as plain text.
+import unicode
+import ./car { Car, TrimId }
+import ./routes { Hop }
+
+// Names each sender and, in brackets, each bus, as in "Modem > [Backbone] > Gateway > [Body CAN]".
+fn describe(car: Car, route: [Hop]) -> Text {
+  route.map(hop => "{car.controllers[hop.sender].name} > [{car.buses[hop.bus]}]").join(" > ")
+}
+
+pub fn write(car: Car, trim: TrimId) -> Text {
+  found = routes.find(car, trim)
+  var rows = List<List<Text>>()
+  for id, controller in car.controllers {
+    if not car.is_fitted(id, trim) { continue }
+    rows.push(match found.to_controller[id] {
+      none => [controller.name, "unreachable"]
+      some(_) if id == car.modem => [controller.name, "modem"]
+      some(route) => [
+        controller.name,
+        routes.gateways_on(route).size.with_noun("gateway", "gateways"),
+        describe(car, route),
+      ]
+    })
+  }
+
+  "{car.model}: {car.trims[trim]}\n{unicode.format_table(rows, [])}"
+}
