@@ -1,4 +1,6 @@
 // Finds the route that an update takes from the modem to each controller.
+part route_proofs
+
 import ./car { BusId, Car, ControllerId, TrimId }
 
 // One leg of a route, on which the sender puts the update on the bus.
@@ -18,28 +20,104 @@ pub fn can_send(car: Car, controller: ControllerId) -> Bool {
   controller == car.modem or car.controllers[controller].forwards
 }
 
-// The update spreads in rounds of one hop each, so the first route to arrive is a shortest one.
-pub fn find(car: Car, trim: TrimId) -> Routes {
-  var routes = Routes {
-    to_controller: List.filled(car.controllers.size, none),
-    to_bus: List.filled(car.buses.size, none),
-  }
-
-  if not car.is_fitted(car.modem, trim) { return routes }
-
-  routes.to_controller[car.modem] = some([])
-  loop {
-    send(car, routes.to_controller, edit routes.to_bus)
-    if not receive(car, trim, routes.to_bus, edit routes.to_controller) { return routes }
+// Whether these hops bring an update from the modem to the last one's bus, in this trim.
+pub spec fn is_way(car: Car, trim: TrimId, hops: [Hop]) -> Bool {
+  every i, hop in hops {
+    hop.sender < car.controllers.size
+      and car.controllers[hop.sender].trims.has(trim)
+      and car.controllers[hop.sender].buses.has(hop.bus)
+      and if i == 0 {
+        hop.sender == car.modem
+      } else {
+        car.controllers[hop.sender].forwards
+          and car.controllers[hop.sender].buses.has(hops[i - 1].bus)
+      }
   }
 }
 
-// Each controller that has the update and can send it puts it on those of its buses that lack it.
-fn send(car: Car, to_controller: [Route?], edit to_bus: [Route?]) {
+pub spec fn leads_to(car: Car, trim: TrimId, hops: [Hop], target: Int) -> Bool {
+  0 <= target < car.controllers.size
+    and car.controllers[target].trims.has(trim)
+    and is_way(car, trim, hops)
+    and if hops.size == 0 {
+      target == car.modem
+    } else {
+      car.controllers[target].buses.has(hops[hops.size - 1].bus)
+    }
+}
+
+// The update spreads in rounds of one hop each, so the first route to arrive is a shortest one.
+pub fn find(car: Car, trim: TrimId) -> Routes {
+  claim result.to_controller.size == car.controllers.size
+
+  // Every route that's found is a real one.
+  claim every target, found in result.to_controller {
+    if found is some(route) { leads_to(car, trim, route, target) }
+  }
+
+  // If there's any way to a controller, it gets a route, and one that's no longer.
+  claim every target, found in result.to_controller {
+    every other: Route {
+      if leads_to(car, trim, other, target) { found is some(route) and route.size <= other.size }
+    }
+  }
+
+  var to_controller = List<Route?>.filled(car.controllers.size, none)
+  var to_bus = List<Route?>.filled(car.buses.size, none)
+  if car.is_fitted(car.modem, trim) {
+    to_controller[car.modem] = some([])
+    var round = 0
+    loop {
+      invariant to_controller.size == car.controllers.size and to_bus.size == car.buses.size
+      invariant round >= 0 and is_within(to_controller[car.modem], 0)
+      invariant controllers_are_sound(car, trim, to_controller, round)
+      invariant buses_are_sound(car, trim, to_bus, round)
+      invariant has_sent(car, to_controller, to_bus, round)
+      invariant has_received(car, trim, to_bus, to_controller)
+
+      send(car, trim, round, to_controller, edit to_bus)
+      round += 1
+      if not receive(car, trim, to_bus, edit to_controller) { break }
+    }
+
+    prove is_settled(car, trim, to_controller)
+    prove every target in 0..car.controllers.size {
+      every other: Route {
+        if leads_to(car, trim, other, target) { is_within(to_controller[target], other.size) }
+      }
+    } by {
+      none_is_shorter(car, trim, to_controller, other, target)
+    }
+  }
+
+  Routes { to_controller, to_bus }
+}
+
+// Each controller that just got the update, and can send it, puts it on its buses that lack it.
+fn send(car: Car, trim: TrimId, round: Int, to_controller: [Route?], edit to_bus: [Route?]) {
+  proved require to_controller.size == car.controllers.size and to_bus.size == car.buses.size
+  proved require is_within(to_controller[car.modem], 0)
+  proved require controllers_are_sound(car, trim, to_controller, round)
+  proved require buses_are_sound(car, trim, to_bus, round)
+  claim only_gains(old to_bus, to_bus, round + 1) and buses_are_sound(car, trim, to_bus, round + 1)
+  claim every sender in 0..car.controllers.size {
+    has_filled(car, to_controller, to_bus, round, sender)
+  }
+
   for sender in 0..car.controllers.size {
+    invariant only_gains(old to_bus, to_bus, round + 1)
+    invariant buses_are_sound(car, trim, to_bus, round + 1)
+    invariant every done in 0..sender { has_filled(car, to_controller, to_bus, round, done) }
+
     route = to_controller[sender] else continue
-    if not can_send(car, sender) { continue }
-    for bus in car.controllers[sender].buses {
+    if route.size != round or not can_send(car, sender) { continue }
+    for at, bus in car.controllers[sender].buses {
+      invariant only_gains(old to_bus, to_bus, round + 1)
+      invariant buses_are_sound(car, trim, to_bus, round + 1)
+      invariant every done in 0..sender { has_filled(car, to_controller, to_bus, round, done) }
+      invariant every i in 0..at { to_bus[car.controllers[sender].buses[i]] is not none }
+
+      proof one_more_hop(car, trim, route, Hop { sender, bus })
       if to_bus[bus] is none { to_bus[bus] = route + [Hop { sender, bus }] }
     }
   }
@@ -47,8 +125,27 @@ fn send(car: Car, to_controller: [Route?], edit to_bus: [Route?]) {
 
 // Each controller that lacks the update takes it from a bus that has it. Returns whether any did.
 fn receive(car: Car, trim: TrimId, to_bus: [Route?], edit to_controller: [Route?]) -> Bool {
+  proved require to_controller.size == car.controllers.size and to_bus.size == car.buses.size
+  claim to_controller.size == car.controllers.size
+  claim every id in 0..car.controllers.size {
+    has_taken(car, trim, to_bus, id, (old to_controller)[id], to_controller[id])
+  }
+
+  claim if not result { to_controller == old to_controller }
+
   var has_spread = false
   for receiver in 0..car.controllers.size {
+    invariant to_controller.size == car.controllers.size
+    invariant every id in 0..receiver {
+      has_taken(car, trim, to_bus, id, (old to_controller)[id], to_controller[id])
+    }
+
+    invariant every id in receiver..car.controllers.size {
+      to_controller[id] == (old to_controller)[id]
+    }
+
+    invariant if not has_spread { to_controller == old to_controller }
+
     if to_controller[receiver] is not none or not car.is_fitted(receiver, trim) { continue }
     bus = car.controllers[receiver].buses.first_where(bus => to_bus[bus] is not none) else continue
     to_controller[receiver] = to_bus[bus]

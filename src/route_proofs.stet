@@ -1,0 +1,127 @@
+// The terms and lemmas that show why `find` returns the shortest routes.
+part of routes
+
+spec fn is_within(found: Route?, hops: Int) -> Bool { found is some(route) and route.size <= hops }
+
+// Each controller's route so far is real, and has no more hops than there have been rounds.
+spec fn controllers_are_sound(car: Car, trim: TrimId, to_controller: [Route?], round: Int) -> Bool {
+  every id, found in to_controller {
+    if found is some(route) { route.size <= round and leads_to(car, trim, route, id) }
+  }
+}
+
+spec fn buses_are_sound(car: Car, trim: TrimId, to_bus: [Route?], round: Int) -> Bool {
+  every bus, found in to_bus {
+    if found is some(route) {
+      1 <= route.size <= round and route[route.size - 1].bus == bus and is_way(car, trim, route)
+    }
+  }
+}
+
+// No route has changed, and each new one has this many hops.
+spec fn only_gains(before: [Route?], after: [Route?], hops: Int) -> Bool {
+  after.size == before.size and every i in 0..after.size {
+    after[i] == before[i] or (before[i] is none and after[i] is some(route) and route.size == hops)
+  }
+}
+
+spec fn is_sender(car: Car, id: Int) -> Bool {
+  0 <= id < car.controllers.size and (id == car.modem or car.controllers[id].forwards)
+}
+
+// If this sender got the update in this round, all of its buses have it.
+spec fn has_filled(
+  car: Car,
+  to_controller: [Route?],
+  to_bus: [Route?],
+  round: Int,
+  sender: Int,
+) -> Bool {
+  if is_sender(car, sender)
+      and sender < to_controller.size
+      and to_controller[sender] is some(route)
+      and route.size == round {
+    every bus in car.controllers[sender].buses { bus < to_bus.size and to_bus[bus] is not none }
+  }
+}
+
+// A bus is at most one hop behind each sender on it that got the update before this round.
+spec fn has_sent(car: Car, to_controller: [Route?], to_bus: [Route?], round: Int) -> Bool {
+  every sender, found in to_controller {
+    if is_sender(car, sender) and found is some(route) and route.size < round {
+      every bus in car.controllers[sender].buses {
+        bus < to_bus.size and is_within(to_bus[bus], route.size + 1)
+      }
+    }
+  }
+}
+
+// No controller is behind any of its buses.
+spec fn has_received(car: Car, trim: TrimId, to_bus: [Route?], to_controller: [Route?]) -> Bool {
+  every id, found in to_controller {
+    if id < car.controllers.size and car.controllers[id].trims.has(trim) {
+      every bus in car.controllers[id].buses {
+        if bus < to_bus.size and to_bus[bus] is some(route) { is_within(found, route.size) }
+      }
+    }
+  }
+}
+
+// What one round does to one controller's route.
+spec fn has_taken(
+  car: Car,
+  trim: TrimId,
+  to_bus: [Route?],
+  id: Int,
+  before: Route?,
+  after: Route?,
+) -> Bool {
+  if not 0 <= id < car.controllers.size or to_bus.size != car.buses.size { return false }
+  if before is not none or not car.controllers[id].trims.has(trim) { return after == before }
+  if after is none {
+    return every bus in car.controllers[id].buses { to_bus[bus] is none }
+  }
+
+  any bus in car.controllers[id].buses { after == to_bus[bus] }
+}
+
+// No controller is more than one hop behind a sender with which it shares a bus.
+spec fn is_settled(car: Car, trim: TrimId, to_controller: [Route?]) -> Bool {
+  to_controller.size == car.controllers.size
+    and is_within(to_controller[car.modem], 0)
+    and every sender in 0..car.controllers.size {
+      if is_sender(car, sender) and to_controller[sender] is some(route) {
+        every id in 0..car.controllers.size {
+          every bus in car.controllers[sender].buses {
+            if car.controllers[id].trims.has(trim) and car.controllers[id].buses.has(bus) {
+              is_within(to_controller[id], route.size + 1)
+            }
+          }
+        }
+      }
+    }
+}
+
+proof fn one_more_hop(car: Car, trim: TrimId, route: [Hop], hop: Hop) {
+  require leads_to(car, trim, route, hop.sender) and is_sender(car, hop.sender)
+  require car.controllers[hop.sender].buses.has(hop.bus)
+  require route.size == 0 or car.controllers[hop.sender].forwards
+  claim is_way(car, trim, route + [hop])
+}
+
+proof fn none_is_shorter(
+  car: Car,
+  trim: TrimId,
+  to_controller: [Route?],
+  other: [Hop],
+  target: Int,
+) {
+  require is_settled(car, trim, to_controller)
+  claim if leads_to(car, trim, other, target) { is_within(to_controller[target], other.size) }
+
+  if other.size > 0 and leads_to(car, trim, other, target) {
+    last = other[other.size - 1]
+    prove leads_to(car, trim, other[..other.size - 1], last.sender)
+    none_is_shorter(car, trim, to_controller, other[..other.size - 1], last.sender)
+  }
+}
