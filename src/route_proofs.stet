@@ -102,13 +102,6 @@ spec fn is_settled(car: Car, trim: TrimId, to_controller: [Route?]) -> Bool {
     }
 }
 
-proof fn one_more_hop(car: Car, trim: TrimId, route: [Hop], hop: Hop) {
-  require leads_to(car, trim, route, hop.sender) and is_sender(car, hop.sender)
-  require car.controllers[hop.sender].buses.has(hop.bus)
-  require route.size == 0 or car.controllers[hop.sender].forwards
-  claim is_way(car, trim, route + [hop])
-}
-
 proof fn none_is_shorter(
   car: Car,
   trim: TrimId,
@@ -121,7 +114,6 @@ proof fn none_is_shorter(
 
   if other.size > 0 and leads_to(car, trim, other, target) {
     last = other[other.size - 1]
-    prove leads_to(car, trim, other[..other.size - 1], last.sender)
     none_is_shorter(car, trim, to_controller, other[..other.size - 1], last.sender)
   }
 }

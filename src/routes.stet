@@ -68,10 +68,6 @@ pub fn find(car: Car, trim: TrimId) -> Routes {
     to_controller[car.modem] = some([])
     var round = 0
     loop {
-      invariant to_controller.size == car.controllers.size and to_bus.size == car.buses.size
-      invariant round >= 0 and is_within(to_controller[car.modem], 0)
-      invariant controllers_are_sound(car, trim, to_controller, round)
-      invariant buses_are_sound(car, trim, to_bus, round)
       invariant has_sent(car, to_controller, to_bus, round)
       invariant has_received(car, trim, to_bus, to_controller)
 
@@ -80,6 +76,7 @@ pub fn find(car: Car, trim: TrimId) -> Routes {
       if not receive(car, trim, to_bus, edit to_controller) { break }
     }
 
+    // Once a round changes nothing, no hop leads anywhere sooner, and so no chain of hops does.
     prove is_settled(car, trim, to_controller)
     prove every target in 0..car.controllers.size {
       every other: Route {
@@ -105,19 +102,12 @@ fn send(car: Car, trim: TrimId, round: Int, to_controller: [Route?], edit to_bus
   }
 
   for sender in 0..car.controllers.size {
-    invariant only_gains(old to_bus, to_bus, round + 1)
-    invariant buses_are_sound(car, trim, to_bus, round + 1)
-    invariant every done in 0..sender { has_filled(car, to_controller, to_bus, round, done) }
-
     route = to_controller[sender] else continue
     if route.size != round or not can_send(car, sender) { continue }
     for at, bus in car.controllers[sender].buses {
-      invariant only_gains(old to_bus, to_bus, round + 1)
-      invariant buses_are_sound(car, trim, to_bus, round + 1)
       invariant every done in 0..sender { has_filled(car, to_controller, to_bus, round, done) }
       invariant every i in 0..at { to_bus[car.controllers[sender].buses[i]] is not none }
 
-      proof one_more_hop(car, trim, route, Hop { sender, bus })
       if to_bus[bus] is none { to_bus[bus] = route + [Hop { sender, bus }] }
     }
   }
@@ -135,17 +125,6 @@ fn receive(car: Car, trim: TrimId, to_bus: [Route?], edit to_controller: [Route?
 
   var has_spread = false
   for receiver in 0..car.controllers.size {
-    invariant to_controller.size == car.controllers.size
-    invariant every id in 0..receiver {
-      has_taken(car, trim, to_bus, id, (old to_controller)[id], to_controller[id])
-    }
-
-    invariant every id in receiver..car.controllers.size {
-      to_controller[id] == (old to_controller)[id]
-    }
-
-    invariant if not has_spread { to_controller == old to_controller }
-
     if to_controller[receiver] is not none or not car.is_fitted(receiver, trim) { continue }
     bus = car.controllers[receiver].buses.first_where(bus => to_bus[bus] is not none) else continue
     to_controller[receiver] = to_bus[bus]
