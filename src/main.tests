@@ -14,6 +14,7 @@ const base_routes = """
   Gateway  0 gateways   Modem > [Backbone]
   Lights   1 gateway    Modem > [Backbone] > Gateway > [Body CAN]
   Mirror   unreachable
+  Gateway is the only way to Lights
   """
 
 const plus_routes = """
@@ -24,6 +25,8 @@ const plus_routes = """
   Lights   1 gateway   Modem > [Backbone] > Gateway > [Body CAN]
   Door     1 gateway   Modem > [Backbone] > Gateway > [Body CAN]
   Mirror   2 gateways  Modem > [Backbone] > Gateway > [Body CAN] > Door > [Door LIN]
+  Gateway is the only way to Lights, Door, Mirror
+  Door is the only way to Mirror
   """
 
 test "prints the routes of every trim, or of one" with scenarios {

@@ -1,6 +1,7 @@
-// Writes a trim's routes as plain text.
+// Writes a trim's routes, and the gateways that others depend on, as plain text.
 import unicode
 import ./car { Car, TrimId }
+import ./gateways
 import ./routes { Hop }
 
 // Names each sender and, in brackets, each bus, as in "Modem > [Backbone] > Gateway > [Body CAN]".
@@ -24,5 +25,12 @@ pub fn write(car: Car, trim: TrimId) -> Text {
     })
   }
 
-  "{car.model}: {car.trims[trim]}\n{unicode.format_table(rows, [])}"
+  var report = "{car.model}: {car.trims[trim]}\n{unicode.format_table(rows, [])}"
+  for gateway, dependents in gateways.dependents(car, trim, found) {
+    if dependents.cut_off.is_empty() { continue }
+    names = dependents.cut_off.map(id => car.controllers[id].name).join(", ")
+    report.add("{car.controllers[gateway].name} is the only way to {names}\n")
+  }
+
+  report
 }
