@@ -26,3 +26,7 @@ pub fn Car.joins(self, controller: ControllerId, bus: BusId) -> Bool {
 pub fn Car.is_fitted(self, controller: ControllerId, trim: TrimId) -> Bool {
   @controllers[controller].trims.has(trim)
 }
+
+pub fn Car.all_controllers(self) -> List<ControllerId> {
+  List.filled_by(@controllers.size, id => id)
+}

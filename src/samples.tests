@@ -50,3 +50,22 @@ pub fn random_car(seed: Int, max_buses: Int = 7, max_controllers: Int = 14) -> C
 }
 
 fn bus_names(count: Size) -> List<Text> { List.filled_by(count, bus => "B{bus}") }
+
+// A car whose network has no loops: each controller joins one of the buses so far, and perhaps some
+// new ones.
+pub fn random_tree(seed: Int, controller_count: Size) -> Car {
+  var rng = random.new(seed), controllers = List<Controller>(), bus_count = 1
+  for id in 0..controller_count {
+    var buses: List<Size> = [rng.below(bus_count)]
+    for _ in 0..[0, 0, 0, 1, 1, 3][rng.below(6)] {
+      buses.push(bus_count)
+      bus_count += 1
+    }
+
+    rng.shuffle(edit buses)
+    controllers.push(Controller { name: "C{id}", buses, forwards: true, trims: [0] })
+  }
+
+  rng.shuffle(edit controllers)
+  Car { model: "Tree", trims: ["T0"], buses: bus_names(bus_count), controllers, modem: 0 }
+}

@@ -1,0 +1,74 @@
+// Where everything is on the grid that all of a model's sheets share. Each bus has a row. A
+// controller hangs below its highest bus, and its tap runs down its column to its lowest.
+import ./car { BusId, Car, ControllerId }
+
+// A controller and its tap take up this column in every row from top to bottom.
+pub data Place { column: Size, top: Size, bottom: Size }
+
+// Controllers that join no bus go in an extra row, below the last bus.
+pub data Layout { bus_rows: List<Size>, places: List<Place> }
+
+// The columns of the first and the last tap on a bus.
+pub data Span { first: Size, last: Size }
+
+// A tap that passes over the bar of a bus which it doesn't join.
+pub data Crossing { controller: ControllerId, bus: BusId }
+
+pub fn Layout.column_count(self) -> Int { @places.map(place => place.column + 1).max() else 0 }
+
+pub fn Layout.row_count(self) -> Int {
+  @bus_rows.size + if @places.any(place => place.top == @bus_rows.size) { 1 } else { 0 }
+}
+
+// The span of each bus's bar when these controllers are drawn, or none if it has none of them.
+pub fn Layout.spans(self, car: Car, drawn: [ControllerId]) -> List<Span?> {
+  var spans = List<Span?>.filled(car.buses.size, none)
+  for id in drawn {
+    column = @places[id].column
+    for bus in car.controllers[id].buses {
+      span = spans[bus] else Span { first: column, last: column }
+      spans[bus] = Span { first: min(span.first, column), last: max(span.last, column) }
+    }
+  }
+
+  spans
+}
+
+// Lists the crossings by controller, and then from top to bottom.
+pub fn Layout.crossings(self, car: Car, drawn: [ControllerId], spans: [Span?]) -> List<Crossing> {
+  var bus_in_row = List<BusId>.filled(@bus_rows.size, 0)
+  for bus, row in @bus_rows { bus_in_row[row] = bus }
+
+  var crossings = List<Crossing>()
+  for controller in drawn {
+    place = @places[controller]
+    for row in place.top + 1..place.bottom {
+      bus = bus_in_row[row]
+      span = spans[bus] else continue
+      if span.first < place.column < span.last and not car.joins(controller, bus) {
+        crossings.push(Crossing { controller, bus })
+      }
+    }
+  }
+
+  crossings
+}
+
+// Checks that each bus has a row to itself, that each tap reaches all of its buses, and that no two
+// controllers share a cell.
+pub fn Layout.is_valid(self, car: Car) -> Bool {
+  if @places.size != car.controllers.size { return false }
+  if @bus_rows.sorted() != List<Size>.filled_by(car.buses.size, row => row) { return false }
+
+  var taken = Set<(Int, Int)>()
+  for id, place in @places {
+    rows = car.controllers[id].buses.map(bus => @bus_rows[bus])
+    if place.top != (rows.min() else car.buses.size) { return false }
+    if place.bottom != (rows.max() else car.buses.size) { return false }
+    for row in place.top..=place.bottom {
+      if not taken.add((row, place.column)) { return false }
+    }
+  }
+
+  true
+}
