@@ -4,8 +4,10 @@ import ./car { Car, Controller }
 import ./listing
 
 const small_listing: Str = embed "../examples/small.json"
+const kestrel_listing: Str = embed "../examples/kestrel.json"
 
 pub fn small() -> Car { listing.parse(small_listing) }
+pub fn kestrel() -> Car { listing.parse(kestrel_listing) }
 
 // Builds a car with one trim from words such as "0 01* 1". Each is a controller, with a digit for
 // each bus that it joins and a star if it forwards. The first is the modem.
