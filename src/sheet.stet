@@ -1,0 +1,121 @@
+// Decides what one trim's sheet shows, apart from how it looks.
+import ./car { BusId, Car, ControllerId, TrimId }
+import ./gateways { Dependents }
+import ./layout { Crossing, Layout, Span }
+import ./routes { Route, Routes }
+
+// The part that a controller plays in a trim's updates.
+pub type Role =
+  | absent  // The trim doesn't have it.
+  | unreachable
+  | modem
+  | sole_gateway   // Some controller has no other way.
+  | gateway        // Routes cross it, but each has another way.
+  | spare_gateway  // It could forward, but no route crosses it.
+  | endpoint
+
+// Which way an update passes through a connection.
+pub type Flow = from_bus | onto_bus | unused
+
+pub data Dot { controller: ControllerId, bus: BusId, flow: Flow }
+
+pub data Sheet {
+  trim: TrimId,
+  routes: Routes,
+  dependents: List<Dependents>,
+  roles: List<Role>,
+  dots: List<Dot>,
+  spans: List<Span?>,
+  crossings: List<Crossing>,
+}
+
+pub fn Sheet.new(car: Car, layout: Layout, trim: TrimId) -> Sheet {
+  // A dot is only where one of the trim's controllers joins a bus, and each such place has one.
+  claim every dot in result.dots {
+    dot.controller < car.controllers.size
+      and car.controllers[dot.controller].trims.has(trim)
+      and car.controllers[dot.controller].buses.has(dot.bus)
+  }
+
+  claim every id, controller in car.controllers {
+    if controller.trims.has(trim) {
+      every bus in controller.buses {
+        any dot in result.dots { dot.controller == id and dot.bus == bus }
+      }
+    }
+  }
+
+  // Each of the trim's controllers is either marked unreachable, and then no route leads to it, or
+  // has a real route that no other beats.
+  claim result.roles.size == car.controllers.size
+    and result.routes.to_controller.size == car.controllers.size
+  claim every id, role in result.roles {
+    match role {
+      :absent => not car.controllers[id].trims.has(trim)
+      :unreachable => car.controllers[id].trims.has(trim)
+        and every other: Route { not routes.leads_to(car, trim, other, id) }
+      else => result.routes.to_controller[id] is some(route)
+        and routes.leads_to(car, trim, route, id)
+        and every other: Route {
+          if routes.leads_to(car, trim, other, id) { route.size <= other.size }
+        }
+    }
+  }
+
+  found = routes.find(car, trim)
+  dependents = gateways.dependents(car, trim, found)
+  fitted = car.all_controllers().filter(id => car.is_fitted(id, trim))
+  spans = layout.spans(car, fitted)
+  Sheet {
+    trim,
+    roles: List.filled_by(
+      car.controllers.size,
+      id => role_of(car, trim, id, found.to_controller[id], dependents[id]),
+    ),
+    dots: dots_of(car, trim, found),
+    crossings: layout.crossings(car, fitted, spans),
+    routes: found,
+    dependents,
+    spans,
+  }
+}
+
+fn role_of(
+  car: Car,
+  trim: TrimId,
+  id: ControllerId,
+  route: Route?,
+  dependents: Dependents,
+) -> Role {
+  if not car.is_fitted(id, trim) { return :absent }
+  if route is none { return :unreachable }
+  if id == car.modem { return :modem }
+  if not dependents.cut_off.is_empty() { return :sole_gateway }
+  if not dependents.carried.is_empty() { return :gateway }
+  if car.controllers[id].forwards { :spare_gateway } else { :endpoint }
+}
+
+// Every connection that a route uses is at one end of some route's last hop.
+fn used_connections(found: Routes) -> Map<(ControllerId, BusId), Flow> {
+  var flows = Map<(ControllerId, BusId), Flow>()
+  for receiver, route in found.to_controller {
+    hop = route?.last() else continue
+    flows[(hop.sender, hop.bus)] = :onto_bus
+    flows[(receiver, hop.bus)] = :from_bus
+  }
+
+  flows
+}
+
+fn dots_of(car: Car, trim: TrimId, found: Routes) -> List<Dot> {
+  flows = used_connections(found)
+  var dots = List<Dot>()
+  for controller in 0..car.controllers.size {
+    if not car.is_fitted(controller, trim) { continue }
+    for bus in car.controllers[controller].buses {
+      dots.push(Dot { controller, bus, flow: flows.get((controller, bus)) else :unused })
+    }
+  }
+
+  dots
+}

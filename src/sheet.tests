@@ -1,0 +1,42 @@
+import ./packing
+import ./samples
+
+fn sheet_of(car: Car, trim: TrimId) -> Sheet {
+  wiring = packing.Wiring(car)
+  Sheet(car, packing.pack(car, wiring, packing.first_order(car, wiring)), trim)
+}
+
+test "roles differ from trim to trim" {
+  expect sheet_of(samples.small(), 0).roles
+    == [:modem, :endpoint, :sole_gateway, :endpoint, :absent, :unreachable]
+  expect sheet_of(samples.small(), 1).roles
+    == [:modem, :endpoint, :sole_gateway, :endpoint, :sole_gateway, :endpoint]
+}
+
+test "of two gateways side by side, one is used and one is spare" {
+  sheet = sheet_of(samples.sketch("0 01* 01* 1"), 0)
+  expect sheet.roles == [:modem, :gateway, :spare_gateway, :endpoint]
+  expect sheet.dots.map(dot => dot.flow)
+    == [:onto_bus, :from_bus, :onto_bus, :from_bus, :unused, :from_bus]
+}
+
+test "without the modem, everything is unreachable" {
+  var car = samples.sketch("0 01* 1")
+  car.controllers[0].trims = []
+  expect sheet_of(car, 0).roles == [:absent, :unreachable, :unreachable]
+}
+
+test "the connections that are marked as used are those that the routes take" (seed: Int) {
+  sheet = sheet_of(samples.random_car(seed), 0)
+  var taken = Set<Dot>()
+  for target, found in sheet.routes.to_controller {
+    route = found else continue
+    for at, hop in route {
+      receiver = if at + 1 < route.size { route[at + 1].sender } else { target }
+      taken.add(Dot { controller: hop.sender, bus: hop.bus, flow: :onto_bus })
+      taken.add(Dot { controller: receiver, bus: hop.bus, flow: :from_bus })
+    }
+  }
+
+  expect Set.of(sheet.dots.filter(dot => dot.flow != :unused)) == taken
+}
