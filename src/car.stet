@@ -30,3 +30,5 @@ pub fn Car.is_fitted(self, controller: ControllerId, trim: TrimId) -> Bool {
 pub fn Car.all_controllers(self) -> List<ControllerId> {
   List.filled_by(@controllers.size, id => id)
 }
+
+pub fn Car.title(self, trim: TrimId) -> Text { "{@model}: {@trims[trim]}" }

@@ -4,15 +4,21 @@ import system
 import unicode
 import ./car { Car, TrimId }
 import ./listing
+import ./page
 import ./report
+import ./search
 
 // Draws a car's buses and controllers, and the route that an update takes to each.
 data Options {
   file: cli.FileOrDash,  // the model's listing in JSON, or - for standard input
   trim: Text?,           // show only this trim
+  routes: Bool,          // list the routes as text, in place of the picture
+  out: cli.File?,        // save to this file, in place of printing
 }
 
-Options is cli.Cli { file as "FILE", trim as "-t --trim NAME" }
+Options is cli.Cli {
+  file as "FILE", trim as "-t --trim NAME", routes as "-r --routes", out as "-o --out FILE"
+}
 
 // A command line that parses, but asks for something that can't be done.
 data BadOption { message: Text }
@@ -25,9 +31,21 @@ fn chosen_trims(car: Car, choice: Str?) -> List<TrimId> {
 }
 
 fn run(options: Options) {
+  if options.file.path() is some(input)
+      and options.out is some(out)
+      and io.is_same_file(input, out.path()) {
+    fail BadOption { message: "--out would overwrite the listing" }
+  }
+
   car = listing.parse(io.reader_or_stdin(options.file.path()).read_all())
   trims = chosen_trims(car, options.trim)
-  io.write_stdout(trims.map(trim => report.write(car, trim)).join("\n"))
+  output = if options.routes {
+    trims.map(trim => report.write(car, trim)).join("\n")
+  } else {
+    page.draw(car, search.arrange(car), trims)
+  }
+
+  io.save_or_print(options.out?.path(), add => add(output))
 }
 
 fn report_error(exit_code: u8, message: Str) -> u8 {

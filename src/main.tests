@@ -1,5 +1,5 @@
 // These tests run the real main on a simulated machine.
-import server/scenarios { CommandResult, run_command }
+import server/scenarios { CommandResult, read_file, run_command }
 
 const small: Str = embed "../examples/small.json"
 
@@ -31,8 +31,9 @@ const plus_routes = """
 
 test "prints the routes of every trim, or of one" with scenarios {
   with_tool(() => {
-    expect run_command("small.json") == CommandResult { stdout: "{base_routes}\n\n{plus_routes}\n" }
-    expect run_command("small.json --trim plus") == CommandResult { stdout: "{plus_routes}\n" }
+    expect run_command("small.json --routes")
+      == CommandResult { stdout: "{base_routes}\n\n{plus_routes}\n" }
+    expect run_command("small.json -r --trim plus") == CommandResult { stdout: "{plus_routes}\n" }
     expect run_command("small.json --trim Max") == CommandResult {
       exit_code: 2,
       stderr: "busmap: there's no trim \"Max\", only Base, Plus\n",
@@ -52,5 +53,23 @@ test "a mistake in the listing exits with 1, and a missing file with 2" with sce
       == CommandResult { exit_code: 1, stderr: "busmap: the controller \"Door\" is listed twice\n" }
     expect run_command("x")
       == CommandResult { exit_code: 2, stderr: "busmap: \"x\": no such file or folder\n" }
+  })
+}
+
+test "draws a sheet for each trim, or for one, and prints or saves it" with scenarios {
+  with_tool(() => {
+    both = run_command("small.json").stdout
+    expect both.starts_with("<svg ") and both.contains("Wren: Base") and both.contains("Wren: Plus")
+    expect run_command("small.json -t Plus -o plus.svg") == CommandResult {}
+    plus = read_file("plus.svg") else panic("it was saved")
+    expect plus.contains("Wren: Plus") and not plus.contains("Wren: Base")
+  })
+}
+
+test "the listing isn't overwritten" with scenarios {
+  with_tool(() => {
+    expect run_command("small.json -o small.json")
+      == CommandResult { exit_code: 2, stderr: "busmap: --out would overwrite the listing\n" }
+    expect read_file("small.json") == small
   })
 }

@@ -1,10 +1,9 @@
 import random
 import ./samples
 
-fn first_layout(car: Car) -> Layout { pack(car, Wiring(car), first_order(car, Wiring(car))) }
-
 test "controllers in different rows share a column" {
-  expect first_layout(samples.sketch("0 01* 1 1")).places.map(place => place.column) == [1, 0, 1, 2]
+  expect samples.quick_layout(samples.sketch("0 01* 1 1")).places.map(place => place.column)
+    == [1, 0, 1, 2]
 }
 
 test "leaves go before the first link as asked, and then between the links" {
@@ -14,7 +13,7 @@ test "leaves go before the first link as asked, and then between the links" {
 }
 
 test "controllers on no bus get a row of their own" {
-  layout = first_layout(samples.sketch("0 - -"))
+  layout = samples.quick_layout(samples.sketch("0 - -"))
   expect layout.row_count() == 2 and layout.places[2] == Place { column: 1, top: 1, bottom: 1 }
 }
 
@@ -31,7 +30,7 @@ test "every order packs into a valid layout" (seed: Int) {
 
 test "a network without loops has no crossings" (seed: Int) {
   car = samples.random_tree(seed, 60)
-  layout = first_layout(car)
+  layout = samples.quick_layout(car)
   everyone = car.all_controllers()
   expect layout.is_valid(car)
   expect layout.crossings(car, everyone, layout.spans(car, everyone)).is_empty()

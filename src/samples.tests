@@ -1,7 +1,9 @@
 // Cars for the other modules' tests.
 import random
 import ./car { Car, Controller }
+import ./layout { Layout }
 import ./listing
+import ./packing
 
 const small_listing: Str = embed "../examples/small.json"
 const kestrel_listing: Str = embed "../examples/kestrel.json"
@@ -70,4 +72,10 @@ pub fn random_tree(seed: Int, controller_count: Size) -> Car {
 
   rng.shuffle(edit controllers)
   Car { model: "Tree", trims: ["T0"], buses: bus_names(bus_count), controllers, modem: 0 }
+}
+
+// A layout that's quick to make, and that usually has crossings if the network has loops.
+pub fn quick_layout(car: Car) -> Layout {
+  wiring = packing.Wiring(car)
+  packing.pack(car, wiring, packing.first_order(car, wiring))
 }

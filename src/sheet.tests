@@ -1,10 +1,6 @@
-import ./packing
 import ./samples
 
-fn sheet_of(car: Car, trim: TrimId) -> Sheet {
-  wiring = packing.Wiring(car)
-  Sheet(car, packing.pack(car, wiring, packing.first_order(car, wiring)), trim)
-}
+fn sheet_of(car: Car, trim: TrimId) -> Sheet { Sheet(car, samples.quick_layout(car), trim) }
 
 test "roles differ from trim to trim" {
   expect sheet_of(samples.small(), 0).roles

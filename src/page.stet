@@ -1,0 +1,52 @@
+// Puts the trims' sheets in one SVG file, one below another.
+import markup
+import ./car { Car, TrimId }
+import ./drawing { Drawing }
+import ./geometry { Geometry, margin, title_size }
+import ./layout { Layout }
+import ./pen { Font }
+import ./sheet { Sheet }
+
+const sheet_gap = 24
+
+fn summary(sheet: Sheet) -> Text {
+  fitted = sheet.roles.count(role => role != :absent)
+  unreachable = sheet.roles.count(role => role == :unreachable)
+  outcome = if unreachable == 0 { "all reachable" } else { "{unreachable} unreachable" }
+  "Update routes to {fitted.with_noun("controller", "controllers")}: {outcome}"
+}
+
+fn header(car: Car, sheet: Sheet) -> List<Html> {
+  color = if sheet.roles.has(:unreachable) { pen.alarm } else { pen.soft_ink }
+  [
+    pen.text(margin, 46, car.title(sheet.trim), Font { size: title_size, is_bold: true }),
+    pen.text(margin, 70, summary(sheet), Font { size: 14, color }),
+  ]
+}
+
+pub fn draw(car: Car, take layout: Layout, trims: [TrimId]) -> Text {
+  geometry = Geometry(car, layout)
+  width = geometry.page_width
+  var sheets = List<Html>(), top = 0
+  for trim in trims {
+    if not sheets.is_empty() { top += sheet_gap }
+    sheet = Sheet(car, geometry.layout, trim)
+    height = geometry.map_bottom() + margin
+    sheets.push("""
+      <g class="sheet" transform="translate(0 {top})">
+      <rect width="{width}" height="{height}" fill="{pen.paper}"/>
+      {header(car, sheet)}{Drawing { car, geometry, sheet }.network()}</g>
+
+      """)
+    top += height
+  }
+
+  svg: Html = """
+    <svg xmlns="http://www.w3.org/2000/svg" width="{width}" height="{top}" viewBox="0 0 {width} {top}" font-family="Helvetica, Arial, sans-serif">
+    <title>{car.model}: update routes</title>
+    <rect width="{width}" height="{top}" fill="{pen.faint}"/>
+    {sheets}</svg>
+
+    """
+  svg.xml()
+}

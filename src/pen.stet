@@ -1,0 +1,53 @@
+// The colors and the basic shapes that a sheet is drawn with.
+import markup
+
+pub const ink = "#1f2937"
+pub const soft_ink = "#566173"
+pub const faint = "#b4bcc8"
+pub const idle = "#8b95a5"
+pub const paper = "#ffffff"
+pub const band = "#f3f5f9"
+pub const alarm = "#c81e1e"
+
+pub data Font { size: Int, color: Str = ink, is_bold: Bool = false, is_centered: Bool = false }
+
+pub fn text(x: Int, y: Int, words: Str, font: Font) -> Html {
+  weight = if font.is_bold { "bold" } else { "normal" }
+  anchor = if font.is_centered { "middle" } else { "start" }
+  """
+    <text x="{x}" y="{y}" font-size="{font.size}" font-weight="{weight}" text-anchor="{anchor}" fill="{font.color}">{words}</text>
+
+    """
+}
+
+pub fn bar(left: Int, right: Int, y: Int, color: Str) -> Html {
+  """
+    <line x1="{left}" y1="{y}" x2="{right}" y2="{y}" stroke="{color}" stroke-width="6" stroke-linecap="round"/>
+
+    """
+}
+
+pub fn dot(x: Int, y: Int, color: Str) -> Html {
+  """
+    <circle cx="{x}" cy="{y}" r="7" fill="{color}" stroke="{paper}" stroke-width="1.5"/>
+
+    """
+}
+
+const hop_radius = 9
+
+// A vertical wire, which hops over a bar at each of `bar_ys` that's between its ends. Those have to
+// be in order.
+pub fn wire(x: Int, top: Int, bottom: Int, bar_ys: [Int], color: Str, width: Int) -> Html {
+  var path = "M {x} {top}"
+  for y in bar_ys {
+    if top < y < bottom {
+      path.add(" V {y - hop_radius} a {hop_radius} {hop_radius} 0 0 1 0 {2 * hop_radius}")
+    }
+  }
+
+  """
+    <path d="{path} V {bottom}" fill="none" stroke="{color}" stroke-width="{width}"/>
+
+    """
+}
