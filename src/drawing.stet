@@ -5,8 +5,9 @@ import ./geometry {
   Frame, Geometry, bus_name_size, caption_size, margin, name_line_height, name_size,
 }
 import ./pen { Font }
+import ./report
 import ./routes { Hop }
-import ./sheet { Role, Sheet }
+import ./sheet { Dot, Role, Sheet }
 
 const bar_overhang = 36
 
@@ -63,41 +64,94 @@ fn Drawing.bands(self) -> List<Html> {
   parts
 }
 
+// The color of the routes that use this bus.
+fn Drawing.route_color(self, bus: BusId) -> Text {
+  route = @sheet.routes.to_bus[bus] else panic("a bus that a route uses has a route")
+  pen.route_color(routes.gateways_on(route).size)
+}
+
+// The bar is gray, apart from the stretch that updates travel along.
 fn Drawing.bus(self, bus: BusId) -> Html {
   y = @geometry.bar_y(bus)
+  used_xs = @sheet.dots
+    .filter(dot => dot.bus == bus and dot.flow != :unused)
+    .map(dot => @geometry.tap_x(dot.controller))
+  color: Text = if used_xs.is_empty() { pen.soft_ink } else { @route_color(bus) }
+
   var parts: List<Html> = [
-    pen.text(margin, y + 5, @car.buses[bus], Font { size: bus_name_size, is_bold: true }),
+    pen.text(margin, y + 5, @car.buses[bus], Font { size: bus_name_size, color, is_bold: true }),
+    pen.text(margin, y + 22, @bus_caption(bus), Font { size: caption_size, color: pen.soft_ink }),
   ]
   if @sheet.spans[bus] is some(span) {
     left = @geometry.column_x(span.first) - bar_overhang
-    parts.push(pen.bar(left, @geometry.column_x(span.last) + bar_overhang, y, pen.idle))
+    parts.push(pen.bar(left, @geometry.column_x(span.last) + bar_overhang, y, pen.faint))
+  }
+
+  if used_xs.min() is some(left) and used_xs.max() is some(right) {
+    parts.push(pen.bar(left, right, y, color))
   }
 
   "<g class='bus'>\n{parts}</g>\n"
 }
 
-fn Drawing.controller(self, id: ControllerId) -> Html {
-  "<g class='controller'>\n{@tap(id)}{@box(id)}</g>\n"
+fn Drawing.bus_caption(self, bus: BusId) -> Text {
+  if @sheet.spans[bus] is none { return "not fitted" }
+  route = @sheet.routes.to_bus[bus] else return "out of reach"
+  is_used = @sheet.dots.any(dot => dot.bus == bus and dot.flow != :unused)
+  if is_used { distance(route) } else { "on no route" }
 }
 
-// Each of the controller's dots has a wire from its box. Those that run down lie on top of each
-// other, and look like one.
+// The title is shown when the pointer rests on the controller.
+fn Drawing.controller(self, id: ControllerId) -> Html {
+  route = @sheet.routes.to_controller[id] else []
+  name = @car.controllers[id].name
+  title = if route.is_empty() {
+    "{name}: {@caption(id)}"
+  } else {
+    "{report.describe(@car, route)} > {name}"
+  }
+
+  "<g class='controller'>\n<title>{title}</title>\n{@tap(id)}{@box(id)}</g>\n"
+}
+
+// Each of the controller's dots has a wire from its box. Those that run down look like one, with
+// the routes on top, and the shorter ones above the longer.
 fn Drawing.tap(self, id: ControllerId) -> List<Html> {
-  x = @geometry.tap_x(id)
-  frame = @geometry.frame(id)
   crossed_ys = @sheet.crossings
     .filter(crossing => crossing.controller == id)
     .map(crossing => @geometry.bar_y(crossing.bus))
+  dots = @sheet.dots
+    .filter(dot => dot.controller == id)
+    .sorted_by(dot => (dot.flow != :unused, -@geometry.bar_y(dot.bus)))
 
-  var wires = List<Html>(), marks = List<Html>()
-  for dot in @sheet.dots.filter(dot => dot.controller == id) {
-    y = @geometry.bar_y(dot.bus)
-    (top, bottom) = if y < frame.top { (y, frame.top) } else { (frame.bottom(), y) }
-    wires.push(pen.wire(x, top, bottom, crossed_ys, pen.idle, 2))
-    marks.push(pen.dot(x, y, pen.idle))
+  dots.map(dot => @wire(dot, crossed_ys)) + dots.map(dot => @connection(dot))
+}
+
+fn Drawing.dot_color(self, dot: Dot) -> Text {
+  if dot.flow == :unused { pen.idle } else { @route_color(dot.bus) }
+}
+
+fn Drawing.wire(self, dot: Dot, crossed_ys: [Int]) -> Html {
+  frame = @geometry.frame(dot.controller)
+  y = @geometry.bar_y(dot.bus)
+  (top, bottom) = if y < frame.top { (y, frame.top) } else { (frame.bottom(), y) }
+  width = if dot.flow == :unused { 2 } else { 3 }
+  pen.wire(@geometry.tap_x(dot.controller), top, bottom, crossed_ys, @dot_color(dot), width)
+}
+
+// Draws the dot and, on the box's side of it, an arrowhead that shows which way the update goes.
+fn Drawing.connection(self, dot: Dot) -> Html {
+  x = @geometry.tap_x(dot.controller)
+  y = @geometry.bar_y(dot.bus)
+  color = @dot_color(dot)
+  toward_box = (@geometry.frame(dot.controller).top - y).sign()
+  arrow: Html = match dot.flow {
+    :from_bus => pen.arrow(x, y + 13 * toward_box, y + 26 * toward_box, color)
+    :onto_bus => pen.arrow(x, y + 20 * toward_box, y + 7 * toward_box, color)
+    :unused => ""
   }
 
-  wires + marks
+  "{arrow}{pen.dot(x, y, color)}"
 }
 
 fn Drawing.box(self, id: ControllerId) -> List<Html> {

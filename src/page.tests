@@ -139,6 +139,48 @@ test "just the controllers that have no route are marked unreachable" (seed: Int
   }
 }
 
+// The buses at which this controller's arrows point out of its box, or else into it.
+fn arrow_buses(sheet: Str, group: Str, points_out: Bool) -> List<Text> {
+  box_y = elements(group, "rect")[0].at("y")
+  elements(group, "polygon").filter_map(arrow => {
+    ys = arrow.attributes["points"].words().map(point => point.split(',').get(1)?.to_int() else 0)
+    if ((ys[2] - box_y).abs() > (ys[0] - box_y).abs()) != points_out { return none }
+    dot = try elements(group, "circle").min_by(dot => (dot.at("cy") - ys[0]).abs())
+    bus_at(sheet, dot.at("cx"), dot.at("cy"))
+  })
+}
+
+test "following the arrows back from a controller retraces its route" (seed: Int) {
+  car = samples.random_car(seed)
+  for trim, sheet in sheets_of(car) {
+    controllers = groups(sheet, "controller")
+    for target, found in routes.find(car, trim).to_controller {
+      var at = target
+      for hop in reverse (found else []) {
+        bus = car.buses[hop.bus]
+        expect arrow_buses(sheet, controllers[at], points_out: false) == [bus]
+        expect car.all_controllers()
+            .filter(id => arrow_buses(sheet, controllers[id], points_out: true).has(bus))
+          == [hop.sender]
+        at = hop.sender
+      }
+
+      expect arrow_buses(sheet, controllers[at], points_out: false).is_empty()
+    }
+  }
+}
+
+test "a bar that carries updates is colored by the gateways before it" {
+  colors = groups(sheets_of(samples.small())[0], "bus")
+    .map(bus => elements(bus, "line").map(bar => bar.attributes["stroke"]))
+  expect colors == [[pen.faint, pen.route_colors[0]], [pen.faint, pen.route_colors[1]], [pen.faint]]
+}
+
+test "a controller's tooltip has its whole route" {
+  expect sheets_of(samples.small())[0]
+    .contains("<title>Modem &gt; [Backbone] &gt; Gateway &gt; [Body CAN] &gt; Lights</title>")
+}
+
 test "names can't add markup" {
   var car = samples.sketch("0 01* 1")
   car.model = "<b>"

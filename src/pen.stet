@@ -9,6 +9,13 @@ pub const paper = "#ffffff"
 pub const band = "#f3f5f9"
 pub const alarm = "#c81e1e"
 
+// A route's color says how many gateways it has crossed so far. The last is for that many or more.
+pub const route_colors: List<Text> = ["#1d63d8", "#0b8f72", "#7c4dd6", "#c2308f"]
+
+pub fn route_color(gateway_count: Size) -> Text {
+  route_colors[min(gateway_count, route_colors.size - 1)]
+}
+
 pub data Font { size: Int, color: Str = ink, is_bold: Bool = false, is_centered: Bool = false }
 
 pub fn text(x: Int, y: Int, words: Str, font: Font) -> Html {
@@ -30,6 +37,14 @@ pub fn bar(left: Int, right: Int, y: Int, color: Str) -> Html {
 pub fn dot(x: Int, y: Int, color: Str) -> Html {
   """
     <circle cx="{x}" cy="{y}" r="7" fill="{color}" stroke="{paper}" stroke-width="1.5"/>
+
+    """
+}
+
+// An arrowhead on a vertical wire.
+pub fn arrow(x: Int, base_y: Int, tip_y: Int, color: Str) -> Html {
+  """
+    <polygon points="{x - 6},{base_y} {x + 6},{base_y} {x},{tip_y}" fill="{color}"/>
 
     """
 }

@@ -5,7 +5,7 @@ import ./gateways
 import ./routes { Hop }
 
 // Names each sender and, in brackets, each bus, as in "Modem > [Backbone] > Gateway > [Body CAN]".
-fn describe(car: Car, route: [Hop]) -> Text {
+pub fn describe(car: Car, route: [Hop]) -> Text {
   route.map(hop => "{car.controllers[hop.sender].name} > [{car.buses[hop.bus]}]").join(" > ")
 }
 
