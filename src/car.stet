@@ -32,3 +32,7 @@ pub fn Car.all_controllers(self) -> List<ControllerId> {
 }
 
 pub fn Car.title(self, trim: TrimId) -> Text { "{@model}: {@trims[trim]}" }
+
+pub fn Car.names_of(self, ids: [ControllerId]) -> Text {
+  ids.map(id => @controllers[id].name).join(", ")
+}

@@ -6,7 +6,7 @@ import ./geometry {
 }
 import ./pen { Font }
 import ./report
-import ./routes { Hop }
+import ./routes
 import ./sheet { Dot, Role, Sheet }
 
 const bar_overhang = 36
@@ -98,7 +98,7 @@ fn Drawing.bus_caption(self, bus: BusId) -> Text {
   if @sheet.spans[bus] is none { return "not fitted" }
   route = @sheet.routes.to_bus[bus] else return "out of reach"
   is_used = @sheet.dots.any(dot => dot.bus == bus and dot.flow != :unused)
-  if is_used { distance(route) } else { "on no route" }
+  if is_used { distance(routes.gateways_on(route).size) } else { "on no route" }
 }
 
 // The title is shown when the pointer rests on the controller.
@@ -188,11 +188,13 @@ fn Drawing.caption(self, id: ControllerId) -> Text {
     :sole_gateway => "only way to {dependents.cut_off.size}"
     :gateway => "forwards to {dependents.carried.size}"
     :spare_gateway => "spare gateway"
-    :endpoint => distance(@sheet.routes.to_controller[id] else panic("an endpoint has a route"))
+    :endpoint => {
+      route = @sheet.routes.to_controller[id] else panic("an endpoint has a route")
+      distance(routes.gateways_on(route).size)
+    }
   }
 }
 
-fn distance(route: [Hop]) -> Text {
-  count = routes.gateways_on(route).size
-  if count == 0 { "direct" } else { "via {count.with_noun("gateway", "gateways")}" }
+pub fn distance(gateway_count: Size) -> Text {
+  if gateway_count == 0 { "direct" } else { "via {gateway_count.with_noun("gateway", "gateways")}" }
 }

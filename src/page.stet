@@ -2,6 +2,7 @@
 import markup
 import ./car { Car, TrimId }
 import ./drawing { Drawing }
+import ./footer { Footer }
 import ./geometry { Geometry, margin, title_size }
 import ./layout { Layout }
 import ./pen { Font }
@@ -13,7 +14,7 @@ fn summary(sheet: Sheet) -> Text {
   fitted = sheet.roles.count(role => role != :absent)
   unreachable = sheet.roles.count(role => role == :unreachable)
   outcome = if unreachable == 0 { "all reachable" } else { "{unreachable} unreachable" }
-  "Update routes to {fitted.with_noun("controller", "controllers")}: {outcome}"
+  "Update routes for {fitted.with_noun("controller", "controllers")}: {outcome}"
 }
 
 fn header(car: Car, sheet: Sheet) -> List<Html> {
@@ -31,11 +32,14 @@ pub fn draw(car: Car, take layout: Layout, trims: [TrimId]) -> Text {
   for trim in trims {
     if not sheets.is_empty() { top += sheet_gap }
     sheet = Sheet(car, geometry.layout, trim)
-    height = geometry.map_bottom() + margin
+    footer = Footer(car, sheet, geometry.map_bottom(), width)
+    height = footer.bottom + margin
     sheets.push("""
       <g class="sheet" transform="translate(0 {top})">
       <rect width="{width}" height="{height}" fill="{pen.paper}"/>
-      {header(car, sheet)}{Drawing { car, geometry, sheet }.network()}</g>
+      {header(car, sheet)}{Drawing { car, geometry, sheet }.network()}<g class='footer'>
+      {footer.parts}</g>
+      </g>
 
       """)
     top += height

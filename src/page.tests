@@ -1,4 +1,5 @@
 // These tests read the finished SVG as a person would, by where its shapes are.
+import ./lettering
 import ./routes
 import ./samples
 
@@ -179,6 +180,39 @@ test "a bar that carries updates is colored by the gateways before it" {
 test "a controller's tooltip has its whole route" {
   expect sheets_of(samples.small())[0]
     .contains("<title>Modem &gt; [Backbone] &gt; Gateway &gt; [Body CAN] &gt; Lights</title>")
+}
+
+fn footer_text(sheet: Str) -> Text {
+  elements(groups(sheet, "footer")[0], "text").map(line => line.text.replace("&gt;", ">")).join("|")
+}
+
+test "the footer names who's unreachable, each route, and who's behind each gateway" {
+  expect footer_text(sheets_of(samples.small())[0]).ends_with(
+    [
+      "Unreachable|No route from Modem|Mirror",
+      "Routes|Modem > [Backbone]|Radio, Gateway",
+      "Modem > [Backbone] > Gateway > [Body CAN]|Lights",
+      "Cut off if a gateway fails|Gateway|Lights",
+    ].join("|")
+  )
+}
+
+test "the footer says when a trim has no modem" {
+  var car = samples.small()
+  car.controllers[0].trims = [1]
+  expect footer_text(sheets_of(car)[0])
+    .ends_with("Unreachable|This trim has no modem|Radio, Gateway, Lights, Mirror")
+}
+
+test "no text runs off its sheet" {
+  sheet = sheets_of(each(samples.small(), samples.kestrel()))[1]
+  paper = elements(sheet, "rect")[0]
+  for line in elements(sheet, "text") {
+    size =
+      lettering.width(line.text.replace("&gt;", ">").replace("&#39;", "'"), line.at("font-size"))
+    right = line.at("x") + if line.attributes["text-anchor"] == "middle" { size / 2 } else { size }
+    expect 0 < line.at("y") < paper.at("height") and right < paper.at("width")
+  }
 }
 
 test "names can't add markup" {

@@ -34,6 +34,11 @@ pub fn bar(left: Int, right: Int, y: Int, color: Str) -> Html {
     """
 }
 
+// A hairline between the rows of a table.
+pub fn rule(left: Int, right: Int, y: Int) -> Html {
+  "<rect x='{left}' y='{y}' width='{right - left}' height='1' fill='#e3e7ee'/>\n"
+}
+
 pub fn dot(x: Int, y: Int, color: Str) -> Html {
   """
     <circle cx="{x}" cy="{y}" r="7" fill="{color}" stroke="{paper}" stroke-width="1.5"/>

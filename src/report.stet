@@ -28,7 +28,7 @@ pub fn write(car: Car, trim: TrimId) -> Text {
   var report = "{car.title(trim)}\n{unicode.format_table(rows, [])}"
   for gateway, dependents in gateways.dependents(car, trim, found) {
     if dependents.cut_off.is_empty() { continue }
-    names = dependents.cut_off.map(id => car.controllers[id].name).join(", ")
+    names = car.names_of(dependents.cut_off)
     report.add("{car.controllers[gateway].name} is the only way to {names}\n")
   }
 
