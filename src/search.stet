@@ -7,7 +7,7 @@ import ./packing { Order, Wiring }
 import ./routes
 
 // What each flaw adds to a layout's cost.
-const per_crossing = 24
+const per_crossing = 48
 const per_bar_column = 4
 const per_tap_row = 2
 const per_sheet_column = 3
@@ -15,7 +15,7 @@ const per_upward_hop = 4
 
 // Each run starts from the best order so far, and cools from one of these to 0. A hot run can undo
 // a crossing, and a cold one tidies up.
-const temperatures = [40, 20, 40, 10, 30, 20, 10, 0]
+const temperatures = [100, 50, 100, 20, 70, 40, 15, 0]
 
 // An order and how good it is.
 data Candidate { order: Order, crossings: Int, cost: Int }
@@ -112,7 +112,7 @@ fn Problem.anneal(self, edit best: Candidate, temperature: Int, steps: Int, edit
 // controller and row of tap.
 fn Problem.steps_per_run(self, first: Order) -> Int {
   step_work = @everyone.size + first.buses.size * (1 + first.links.size / 16)
-  min(50 * (first.buses.size + first.links.size).pow(2), 4_000_000 / step_work)
+  min(50 * (first.buses.size + first.links.size).pow(2), 16_000_000 / step_work)
 }
 
 pub fn arrange(car: Car) -> Layout {
