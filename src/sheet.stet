@@ -11,7 +11,7 @@ pub type Role =
   | modem
   | sole_gateway   // Some controller has no other way.
   | gateway        // Routes cross it, but each has another way.
-  | spare_gateway  // It could forward, but no route crosses it.
+  | spare_gateway  // It could forward between buses, but no route crosses it.
   | endpoint
 
 // Which way an update passes through a connection.
@@ -92,7 +92,8 @@ fn role_of(
   if id == car.modem { return :modem }
   if not dependents.cut_off.is_empty() { return :sole_gateway }
   if not dependents.carried.is_empty() { return :gateway }
-  if car.controllers[id].forwards { :spare_gateway } else { :endpoint }
+  controller = car.controllers[id]
+  if controller.forwards and controller.buses.size > 1 { :spare_gateway } else { :endpoint }
 }
 
 // Every connection that a route uses is at one end of some route's last hop.

@@ -16,6 +16,10 @@ test "of two gateways side by side, one is used and one is spare" {
     == [:onto_bus, :from_bus, :onto_bus, :from_bus, :unused, :from_bus]
 }
 
+test "a controller on one bus isn't a spare gateway, even if it can forward" {
+  expect sheet_of(samples.sketch("0 0*"), 0).roles == [:modem, :endpoint]
+}
+
 test "without the modem, everything is unreachable" {
   var car = samples.sketch("0 01* 1")
   car.controllers[0].trims = []
