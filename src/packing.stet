@@ -33,6 +33,10 @@ pub fn Wiring.new(car: Car) -> Wiring {
     }
   }
 
+  // Leaves that few trims have come last and end up outermost, so the other trims' bars are
+  // shorter.
+  for edit leaves in wiring.leaves_on { leaves.sort_by(leaf => -car.controllers[leaf].trims.size) }
+
   wiring
 }
 
@@ -75,6 +79,15 @@ fn Shelf.place_leaves(edit self, leaves: [ControllerId], room: Size, edit places
   }
 }
 
+// Places the leaves that go before the bus's first link, working outward from that link's column.
+fn Shelf.place_leading(edit self, leaves: [ControllerId], link_column: Size, edit places: [Place]) {
+  for index, leaf in leaves {
+    places[leaf] = Place { column: link_column - 1 - index, top: @row, bottom: @row }
+  }
+
+  @leaves_placed = leaves.size
+}
+
 pub fn pack(car: Car, wiring: Wiring, order: Order) -> Layout {
   var shelves = List.filled(car.buses.size, Shelf {})
   for row, bus in order.buses { shelves[bus].row = row }
@@ -98,12 +111,10 @@ pub fn pack(car: Car, wiring: Wiring, order: Order) -> Layout {
       edit shelf = shelves[bus]
       leaves = wiring.leaves_on[bus]
       is_joined = joined.has(bus)
-      if is_joined and shelf.links_placed == 0 {
-        shelf.free_column = place.column - order.leading[bus]
-      }
-
-      if is_joined or shelf.links_placed > 0 {
+      if shelf.links_placed > 0 {
         shelf.place_leaves(leaves, place.column - shelf.free_column, edit places)
+      } else if is_joined {
+        shelf.place_leading(leaves[..order.leading[bus]], place.column, edit places)
       }
 
       shelf.free_column = place.column + 1

@@ -12,6 +12,14 @@ test "leaves go before the first link as asked, and then between the links" {
   expect pack(car, Wiring(car), order).places.map(place => place.column) == [0, 2, 4, 1, 3]
 }
 
+test "a leaf that fewer trims have is farther from the link, on either side" {
+  var car = samples.sketch("01 0 0 1 1")
+  car.controllers[1].trims = []
+  car.controllers[3].trims = []
+  order = Order { buses: [0, 1], links: [0], leading: [2, 0], gaps: [0, 0, 0, 0, 0] }
+  expect pack(car, Wiring(car), order).places.map(place => place.column) == [2, 0, 1, 4, 3]
+}
+
 test "controllers on no bus get a row of their own" {
   layout = samples.quick_layout(samples.sketch("0 - -"))
   expect layout.row_count() == 2 and layout.places[2] == Place { column: 1, top: 1, bottom: 1 }
