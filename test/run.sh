@@ -4,9 +4,18 @@ set -eu
 
 examples=$(dirname "$0")/../examples
 
-"$PROGRAM" "$examples/small.json" | grep -q Wren
+# The picture is well-formed XML, and is the same on every run, whether it's saved or printed.
+"$PROGRAM" "$examples/kestrel.json" --out saved.svg
+"$PROGRAM" - < "$examples/kestrel.json" > printed.svg
+cmp saved.svg printed.svg
+python3 -c 'import xml.dom.minidom; xml.dom.minidom.parse("saved.svg")'
+test "$(grep -c 'class="sheet"' saved.svg)" = 3
+
+"$PROGRAM" "$examples/small.json" --routes --trim Base | grep -q '^Mirror  *unreachable$'
 "$PROGRAM" --help | grep -q usage
 
+# A mistake in the listing leaves the old picture as it was.
 code=0
-echo '{}' | "$PROGRAM" - 2> err || code=$?
+echo '{}' | "$PROGRAM" - --out saved.svg 2> err || code=$?
 test "$code" = 1
+cmp saved.svg printed.svg
