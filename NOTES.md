@@ -23,3 +23,14 @@
 ## Other rules
 - The modem sends on all of its buses, whether or not it forwards, and isn't counted as a gateway.
 - In a trim that lacks the modem, every controller is unreachable.
+- Among equally short routes, a bus is fed by the gateway that's listed first, and a controller takes
+  the update from the bus that it lists first.
+- Names match whatever their case, or the spaces at their ends. A name can't be blank or contain
+  control characters.
+- The layout is chosen once, with every trim's controllers in it, even under `--trim`. The same
+  listing always gives the same picture, but a change to the listing may move any controller.
+- A network without loops is drawn with no crossings.
+- On each sheet, a bar spans only the controllers that the trim has. A bus with none keeps its row.
+- A controller may join no bus. It's drawn in a row at the bottom.
+- A spare gateway is one that forwards and joins several buses, but that no route crosses.
+- `--out` refuses to overwrite the listing, and leaves an old file as it was if the run fails.
