@@ -30,14 +30,26 @@ fn chosen_trims(car: Car, choice: Str?) -> List<TrimId> {
   [trim]
 }
 
-fn run(options: Options) {
-  if options.file.path() is some(input)
-      and options.out is some(out)
-      and io.is_same_file(input, out.path()) {
-    fail BadOption { message: "--out would overwrite the listing" }
+// Refuses a listing that `out` would overwrite, even one that's redirected to standard input.
+fn read_listing(path: Path?, out: Path?) -> List<u8> {
+  refusal = BadOption { message: "--out would overwrite the listing" }
+  if path is some(input) {
+    if out is some(target) and io.is_same_file(input, target) { fail refusal }
+    return io.reader(input).read_all()
   }
 
-  car = listing.parse(io.reader_or_stdin(options.file.path()).read_all())
+  redirected = io.open_stdin() else return io.read_stdin()
+  if out is some(target)
+      and io.stat(target) is some(stat)
+      and stat.is_same_file(redirected.stat()) {
+    fail refusal
+  }
+
+  redirected.read_all()
+}
+
+fn run(options: Options) {
+  car = listing.parse(read_listing(options.file.path(), options.out?.path()))
   trims = chosen_trims(car, options.trim)
   output = if options.routes {
     trims.map(trim => report.write(car, trim)).join("\n")
