@@ -1,0 +1,70 @@
+// Reads the finished SVG as a person would, by where its shapes are.
+
+// An XML element, with the text that follows its opening tag.
+pub data Element { attributes: Map<Text, Text>, text: Text }
+
+pub fn Element.at(self, name: Str) -> Int { @attributes[name].to_int() else panic("not a number") }
+
+pub fn elements(source: Str, tag: Str) -> List<Element> {
+  source.split_text("<{tag} ").list()[1..].map(rest => {
+    (inside, after) = rest.cut('>')
+    parts = inside.split('"').list()
+    var attributes = Map<Text, Text>()
+    for i in 0..parts.size - 1 by 2 { attributes[parts[i].trim().trim_suffix("=")] = parts[i + 1] }
+    Element { attributes, text: (after else "").cut('<').0 }
+  })
+}
+
+pub fn groups(source: Str, class: Str) -> List<Text> {
+  source.split_text("<g class='{class}'>").list()[1..].map(rest => copy rest.cut_text("</g>").0)
+}
+
+pub fn sheets(page: Str) -> List<Text> {
+  page.split_text(`<g class="sheet"`).list()[1..].map(sheet => copy sheet)
+}
+
+// The name of the bus whose bar is at this point, if any.
+pub fn bus_at(sheet: Str, x: Int, y: Int) -> Text? {
+  group = try groups(sheet, "bus").first_where(bus => {
+    elements(bus, "line").any(bar => bar.at("y1") == y and bar.at("x1") < x < bar.at("x2"))
+  })
+
+  elements(group, "text")[0].text
+}
+
+// A wire's x, the y of each end, and the y of each bar that it hops over.
+pub data Wire { x: Int, top: Int, bottom: Int, hops: List<Int> }
+
+pub fn wires(group: Str) -> List<Wire> {
+  elements(group, "path").map(path => {
+    words = path.attributes["d"].words().list()
+    numbers = words.map(word => word.to_int() else 0)
+    var hops = List<Int>()
+    for i, word in words {
+      if word == "a" { hops.push(numbers[i - 1] + numbers[i + 1]) }
+    }
+
+    Wire { x: numbers[1], top: numbers[2], bottom: numbers[numbers.size - 1], hops }
+  })
+}
+
+pub fn box_corners(sheet: Str) -> List<(Int, Int)> {
+  groups(sheet, "controller")
+    .map(group => elements(group, "rect")[0])
+    .map(box => (box.at("x"), box.at("y")))
+}
+
+pub fn captions(sheet: Str) -> List<Text> {
+  groups(sheet, "controller").map(group => elements(group, "text")[1].text)
+}
+
+// The buses at which this controller's arrows point out of its box, or else into it.
+pub fn arrow_buses(sheet: Str, group: Str, points_out: Bool) -> List<Text> {
+  box_y = elements(group, "rect")[0].at("y")
+  elements(group, "polygon").filter_map(arrow => {
+    ys = arrow.attributes["points"].words().map(point => point.split(',').get(1)?.to_int() else 0)
+    if ((ys[2] - box_y).abs() > (ys[0] - box_y).abs()) != points_out { return none }
+    dot = try elements(group, "circle").min_by(dot => (dot.at("cy") - ys[0]).abs())
+    bus_at(sheet, dot.at("cx"), dot.at("cy"))
+  })
+}
