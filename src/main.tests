@@ -1,5 +1,8 @@
 // These tests run the real main on a simulated machine.
 import server/scenarios { CommandResult, read_file, run_command }
+import ./proofread
+import ./samples
+import ./svg
 
 const small: Str = embed "../examples/small.json"
 
@@ -72,4 +75,35 @@ test "the listing isn't overwritten" with scenarios {
       == CommandResult { exit_code: 2, stderr: "busmap: --out would overwrite the listing\n" }
     expect read_file("small.json") == small
   })
+}
+
+// What the command prints for this car, when nothing goes wrong.
+fn output_for(car: Car, options: Str = "") -> Text {
+  result = run_command("- {options}", input: samples.listing_of(car))
+  expect result.exit_code == 0 and result.stderr == ""
+  result.stdout
+}
+
+fn check_command(car: Car) {
+  with_tool(() => {
+    whole = output_for(car)
+    proofread.page(car, List.filled_by(car.trims.size, trim => trim), whole)
+
+    // Under --trim, a sheet is the same to the last byte, and so has everything in the same place.
+    for trim, sheet in svg.sheets(whole) {
+      alone = output_for(car, "--trim {car.trims[trim]}")
+      proofread.stacking(alone)
+      expect svg.sheets(alone) == [sheet]
+    }
+  })
+}
+
+test "a real car's sheets are right, together or under --trim" with scenarios {
+  set_time_limit(120s)
+  check_command(each(samples.small(), samples.kestrel()))
+}
+
+test "so are any car's" (seed: Int) with scenarios {
+  set_time_limit(120s)
+  check_command(samples.random_lineup(seed, max_buses: 5, max_extras: 7))
 }

@@ -26,6 +26,12 @@ test "a controller is in the same place on every sheet, and on one that's drawn 
   expect box_corners(sheets[0]) == box_corners(draw(car, samples.quick_layout(car), [1]))
 }
 
+test "every sheet of a car with many trims is right, and none covers another" (seed: Int) {
+  car = samples.random_lineup(seed)
+  trims = List<TrimId>.filled_by(car.trims.size, trim => trim)
+  proofread.page(car, trims, draw(car, samples.quick_layout(car), trims))
+}
+
 test "each box says what part its controller plays" {
   sheets = sheets_of(samples.small())
   expect captions(sheets[0])

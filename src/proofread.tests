@@ -3,13 +3,94 @@ import ./car { Car, TrimId }
 import ./routes
 import ./svg { arrow_buses, bus_at, captions, elements, groups, wires }
 
+// Makes every check below, on a page that should have these trims' sheets.
+pub fn page(car: Car, trims: [TrimId], source: Str) {
+  stacking(source)
+  sheets = svg.sheets(source)
+  expect sheets.size == trims.size
+  for at, sheet in sheets {
+    trim = trims[at]
+    expect elements(sheet, "text")[0].text == "{car.model}: {car.trims[trim]}"
+    expect svg.box_corners(sheet) == svg.box_corners(sheets[0])
+    fit(sheet)
+    clearance(sheet)
+    dots(car, trim, sheet)
+    taps(car, sheet)
+    unreachable_marks(car, trim, sheet)
+    arrows(car, trim, sheet)
+  }
+}
+
+// The sheets are one below another, with the same left edge, and they just fill the page.
+pub fn stacking(source: Str) {
+  root = elements(source, "svg")[0]
+  expect root.attributes["viewBox"] == "0 0 {root.at("width")} {root.at("height")}"
+  tags = elements(source, "g").filter(tag => tag.attributes.get("class") == "sheet")
+  var bottom = 0
+  for at, sheet in svg.sheets(source) {
+    offset = tags[at].attributes["transform"].strip_prefix("translate(0 ")?.strip_suffix(")")
+    top = offset?.to_int() else panic("a sheet is only moved down")
+    expect if at == 0 { top == 0 } else { top > bottom }
+    paper = elements(sheet, "rect")[0]
+    expect paper.at("width") == root.at("width") and not paper.attributes.has("y")
+    bottom = top + paper.at("height")
+
+    // The other checks take coordinates as they're written, so nothing else may move a shape.
+    expect not sheet.contains("transform")
+  }
+
+  expect bottom == root.at("height")
+}
+
+// The heading, the map and the footer are on the paper in that order, clear of each other.
+fn fit(sheet: Str) {
+  paper = elements(sheet, "rect")[0]
+  footer_ys = elements(groups(sheet, "footer")[0], "text").map(line => line.at("y"))
+  heading_y = elements(sheet, "text")[1].at("y")
+  map_end = (footer_ys.min() else panic("there's a key")) - 12
+  expect footer_ys.all(y => y < paper.at("height"))
+  for box in svg.boxes(sheet) {
+    expect 0 < box.at("x") and box.right() < paper.at("width")
+    expect heading_y < box.at("y") and box.bottom() < map_end
+  }
+
+  for bar in groups(sheet, "bus").flat_map(bus => elements(bus, "line")) {
+    expect 0 < bar.at("x1") and bar.at("x2") < paper.at("width")
+    expect heading_y < bar.at("y1") < map_end and bar.at("y2") == bar.at("y1")
+  }
+}
+
+// No box or tap touches another controller's box or tap, and no box is level with a bar.
+fn clearance(sheet: Str) {
+  boxes = svg.boxes(sheet)
+  taps_of = groups(sheet, "controller").map(group => wires(group))
+  bar_ys = groups(sheet, "bus").flat_map(bus => elements(bus, "line")).map(bar => bar.at("y1"))
+  for id, box in boxes {
+    (left, right, top, bottom) = (box.at("x"), box.right(), box.at("y"), box.bottom())
+    expect not bar_ys.any(y => top <= y <= bottom)
+    for other, other_box in boxes {
+      if other == id { continue }
+      expect right < other_box.at("x")
+        or other_box.right() < left
+        or bottom < other_box.at("y")
+        or other_box.bottom() < top
+      for wire in taps_of[other] {
+        expect not left <= wire.x <= right or wire.bottom < top or bottom < wire.top
+        expect taps_of[id].all(
+          own => own.x != wire.x or own.bottom < wire.top or wire.bottom < own.top
+        )
+      }
+    }
+  }
+}
+
 // A controller's tap has a dot on each bus that it joins, and there are no others.
 pub fn dots(car: Car, trim: TrimId, sheet: Str) {
   circles = elements(sheet, "circle")
   var dot_count = 0
   for id, group in groups(sheet, "controller") {
     controller = car.controllers[id]
-    expect elements(group, "text")[0].text == controller.name
+    expect svg.name(group) == controller.name
     own = wires(group)
     touched = circles
       .filter(

@@ -1,4 +1,5 @@
 // Cars for the other modules' tests.
+import json { Json }
 import random
 import ./car { Car, Controller }
 import ./layout { Layout }
@@ -53,6 +54,42 @@ pub fn random_car(seed: Int, max_buses: Int = 7, max_controllers: Int = 14) -> C
   Car { model: "Random", trims: ["T0", "T1"], buses: bus_names(buses.size), controllers, modem }
 }
 
+// A car with up to five trims, whose buses mostly hang together in long chains. So its routes cross
+// more gateways than random_car's, and some of its names are long enough to change the boxes' size.
+pub fn random_lineup(seed: Int, max_buses: Int = 8, max_extras: Int = 9) -> Car {
+  var rng = random.new(seed)
+  trims = List<Size>.filled_by(rng.between(1, 5), trim => trim)
+  buses = List<Size>.filled_by(rng.between(1, max_buses), bus => bus)
+  var wiring: List<List<Size>> = [[0]]
+  for bus in 1..buses.size {
+    wiring.push([if rng.chance(0.7) { bus - 1 } else { rng.below(bus) }, bus])
+  }
+
+  for _ in 0..rng.between(0, max_extras) {
+    wiring.push(rng.sample(buses, [0, 1, 1, 1, 1, 2, 2, 3][rng.below(8)]))
+  }
+
+  rng.shuffle(edit wiring)
+  var controllers = List<Controller>()
+  for id, joined in wiring {
+    ending = if rng.chance(0.9) { "" } else { [" left rear door module", "W".repeat(12)][id % 2] }
+    controllers.push(Controller {
+      name: "C{id}{ending}",
+      buses: joined,
+      forwards: rng.chance(0.85),
+      trims: if rng.chance(0.8) { trims } else { rng.sample(trims, rng.between(1, trims.size)) },
+    })
+  }
+
+  Car {
+    model: "Lineup",
+    trims: trims.map(trim => "T{trim}"),
+    buses: bus_names(buses.size),
+    controllers,
+    modem: wiring.find_where(joined => joined.has(0)) else panic("one was put on bus 0"),
+  }
+}
+
 fn bus_names(count: Size) -> List<Text> { List.filled_by(count, bus => "B{bus}") }
 
 // A car whose network has no loops: each controller joins one of the buses so far, and perhaps some
@@ -78,4 +115,30 @@ pub fn random_tree(seed: Int, controller_count: Size) -> Car {
 pub fn quick_layout(car: Car) -> Layout {
   wiring = packing.Wiring(car)
   packing.pack(car, wiring, packing.first_order(car, wiring))
+}
+
+data Listing is Json {
+  model: Text,
+  modem: Text,
+  trims: List<Text>,
+  buses: List<Text>,
+  controllers: List<Listed>,
+}
+
+data Listed is Json { name: Text, buses: List<Text>, forwards: Bool, trims: List<Text> }
+
+// The JSON that a user would write for this car.
+pub fn listing_of(car: Car) -> Text {
+  json.encode(Listing {
+    model: car.model,
+    modem: car.controllers[car.modem].name,
+    trims: car.trims,
+    buses: car.buses,
+    controllers: car.controllers.map(controller => Listed {
+      name: controller.name,
+      buses: controller.buses.map(bus => car.buses[bus]),
+      forwards: controller.forwards,
+      trims: controller.trims.map(trim => car.trims[trim]),
+    }),
+  })
 }

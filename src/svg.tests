@@ -5,6 +5,9 @@ pub data Element { attributes: Map<Text, Text>, text: Text }
 
 pub fn Element.at(self, name: Str) -> Int { @attributes[name].to_int() else panic("not a number") }
 
+pub fn Element.right(self) -> Int { @at("x") + @at("width") }
+pub fn Element.bottom(self) -> Int { @at("y") + @at("height") }
+
 pub fn elements(source: Str, tag: Str) -> List<Element> {
   source.split_text("<{tag} ").list()[1..].map(rest => {
     (inside, after) = rest.cut('>')
@@ -19,8 +22,11 @@ pub fn groups(source: Str, class: Str) -> List<Text> {
   source.split_text("<g class='{class}'>").list()[1..].map(rest => copy rest.cut_text("</g>").0)
 }
 
+// Each sheet's contents, without the tag that places it on the page.
 pub fn sheets(page: Str) -> List<Text> {
-  page.split_text(`<g class="sheet"`).list()[1..].map(sheet => copy sheet)
+  page.split_text(`<g class="sheet"`)
+    .list()[1..]
+    .map(rest => copy (rest.cut('>').1 else "").trim().trim_suffix("</svg>").trim())
 }
 
 // The name of the bus whose bar is at this point, if any.
@@ -48,14 +54,27 @@ pub fn wires(group: Str) -> List<Wire> {
   })
 }
 
+pub fn boxes(sheet: Str) -> List<Element> {
+  groups(sheet, "controller").map(group => elements(group, "rect")[0])
+}
+
 pub fn box_corners(sheet: Str) -> List<(Int, Int)> {
-  groups(sheet, "controller")
-    .map(group => elements(group, "rect")[0])
-    .map(box => (box.at("x"), box.at("y")))
+  boxes(sheet).map(box => (box.at("x"), box.at("y")))
 }
 
 pub fn captions(sheet: Str) -> List<Text> {
-  groups(sheet, "controller").map(group => elements(group, "text")[1].text)
+  groups(sheet, "controller").map(group => caption(group))
+}
+
+// A box has its controller's name, which may take several lines, and then a caption.
+pub fn name(group: Str) -> Text {
+  lines = elements(group, "text").map(line => line.text)
+  lines[..lines.size - 1].join(" ")
+}
+
+pub fn caption(group: Str) -> Text {
+  lines = elements(group, "text")
+  lines[lines.size - 1].text
 }
 
 // The buses at which this controller's arrows point out of its box, or else into it.
