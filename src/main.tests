@@ -95,10 +95,14 @@ fn check_command(car: Car) {
       proofread.stacking(alone)
       expect svg.sheets(alone) == [sheet]
     }
+
+    reports = car.trims.map(name => output_for(car, "--routes --trim {name}"))
+    for trim, text in reports { proofread.report(car, trim, text) }
+    expect output_for(car, "--routes") == reports.join("\n")
   })
 }
 
-test "a real car's sheets are right, together or under --trim" with scenarios {
+test "a real car's sheets and reports are right, together or under --trim" with scenarios {
   set_time_limit(120s)
   check_command(each(samples.small(), samples.kestrel()))
 }

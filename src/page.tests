@@ -26,10 +26,11 @@ test "a controller is in the same place on every sheet, and on one that's drawn 
   expect box_corners(sheets[0]) == box_corners(draw(car, samples.quick_layout(car), [1]))
 }
 
-test "every sheet of a car with many trims is right, and none covers another" (seed: Int) {
-  car = samples.random_lineup(seed)
-  trims = List<TrimId>.filled_by(car.trims.size, trim => trim)
-  proofread.page(car, trims, draw(car, samples.quick_layout(car), trims))
+test "every sheet of any car is right, and none covers another" (seed: Int) {
+  for car in [samples.random_car(seed), samples.random_lineup(seed)] {
+    trims = List<TrimId>.filled_by(car.trims.size, trim => trim)
+    proofread.page(car, trims, draw(car, samples.quick_layout(car), trims))
+  }
 }
 
 test "each box says what part its controller plays" {

@@ -1,9 +1,10 @@
-// Checks a finished sheet against the car that it shows, whichever layout it was drawn with.
+// Checks a finished sheet or report against the car that it shows, whatever the layout.
 import ./car { Car, TrimId }
+import ./model { Leg, Model }
 import ./routes
 import ./svg { arrow_buses, bus_at, captions, elements, groups, wires }
 
-// Makes every check below, on a page that should have these trims' sheets.
+// Makes every check of the picture, on a page that should have these trims' sheets.
 pub fn page(car: Car, trims: [TrimId], source: Str) {
   stacking(source)
   sheets = svg.sheets(source)
@@ -18,6 +19,7 @@ pub fn page(car: Car, trims: [TrimId], source: Str) {
     taps(car, sheet)
     unreachable_marks(car, trim, sheet)
     arrows(car, trim, sheet)
+    tables(Model(car, trim), sheet)
   }
 }
 
@@ -154,4 +156,62 @@ pub fn arrows(car: Car, trim: TrimId, sheet: Str) {
 
     expect arrow_buses(sheet, controllers[at], points_out: false).is_empty()
   }
+}
+
+// The footer names who's unreachable, each route and who takes it, and each gateway that's the only
+// way to others, with those that matter most first.
+fn tables(model: Model, sheet: Str) {
+  modem = model.car.modem
+  var rows = List<svg.Row>()
+  if not model.unreachable().is_empty() {
+    subject = if model.has(modem) {
+      "No route from {model.name(modem)}"
+    } else {
+      "This trim has no modem"
+    }
+
+    rows.push(svg.Row { table: "Unreachable", subject, names: model.names(model.unreachable()) })
+  }
+
+  var taken = List<List<Leg>>()
+  for route in model.fitted().filter_map(id => model.route(id)) {
+    if not route.is_empty() { taken.push_unique(route) }
+  }
+
+  for route in taken.sorted_by(route => route.size) {
+    names = model.names(model.fitted().filter(id => model.route(id) == route))
+    rows.push(svg.Row { table: "Routes", subject: model.words(route), names })
+  }
+
+  losses = model.fitted().map(gateway => (model.name(gateway), model.cut_off(gateway)))
+  for (subject, lost) in losses.sorted_by(loss => -loss.1.size) {
+    if lost.is_empty() { continue }
+    rows.push(svg.Row { table: "Cut off if a gateway fails", subject, names: model.names(lost) })
+  }
+
+  expect svg.footer_rows(sheet) == rows
+}
+
+// What --routes prints for a trim, apart from the spaces that line up its columns.
+pub fn report(car: Car, trim: TrimId, text: Str) {
+  model = Model(car, trim)
+  var lines: List<Text> = ["{car.model}: {car.trims[trim]}"]
+  for id in model.fitted() {
+    outcome: Text = match model.route(id) {
+      none => "unreachable"
+      some(_) if id == car.modem => "modem"
+      some(route) => "{(route.size - 1).with_noun("gateway", "gateways")} {model.words(route)}"
+    }
+
+    lines.push("{model.name(id)} {outcome}")
+  }
+
+  for gateway in model.fitted() {
+    lost = model.cut_off(gateway)
+    if not lost.is_empty() {
+      lines.push("{model.name(gateway)} is the only way to {model.names(lost)}")
+    }
+  }
+
+  expect text.lines().map(line => line.words().list().join(" ")) == lines
 }

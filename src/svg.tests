@@ -87,3 +87,31 @@ pub fn arrow_buses(sheet: Str, group: Str, points_out: Bool) -> List<Text> {
     bus_at(sheet, dot.at("cx"), dot.at("cy"))
   })
 }
+
+// A row of one of the footer's tables, with its wrapped lines put together again.
+pub data Row { table: Text, subject: Text, names: Text }
+
+pub fn footer_rows(sheet: Str) -> List<Row> {
+  lines = elements(groups(sheet, "footer")[0], "text")
+  var rows = List<Row>(), heading: Element? = none, last_y = 0
+  for line in lines {
+    if line.attributes["font-weight"] == "bold" {
+      heading = line
+      continue
+    }
+
+    above = heading else continue  // The key comes before the first table.
+    is_subject = line.at("x") == above.at("x")
+    if is_subject and rows.last()?.names != "" {
+      expect line.at("y") > max(last_y, above.at("y")) + line.at("font-size")
+      rows.push(Row { table: above.text, subject: "", names: "" })
+    }
+
+    edit row = rows[rows.size - 1]
+    edit cell = if is_subject { row.subject } else { row.names }
+    cell = "{cell} {line.text.replace("&gt;", ">")}".trim()
+    last_y = max(last_y, line.at("y"))
+  }
+
+  rows
+}

@@ -1,0 +1,88 @@
+// A slow, plain model of one trim's updates, written from the rules in NOTES.md. It must share no
+// code with what it checks.
+import ./car { Car }
+
+pub data Leg { sender: Size, bus: Size }
+
+pub type Model {
+  pub readonly car: Car,
+  trim: Size,
+  legs_to_controller: List<Int?>,
+  legs_to_bus: List<Int?>,
+}
+
+// Lowers the counts of legs until none can be lowered.
+pub fn Model.new(car: Car, trim: Size) -> Model {
+  var model = Model {
+    car,
+    trim,
+    legs_to_controller: List.filled(car.controllers.size, none),
+    legs_to_bus: List.filled(car.buses.size, none),
+  }
+
+  if model.has(car.modem) { model.legs_to_controller[car.modem] = 0 }
+  loop {
+    before = copy model.legs_to_controller
+    for bus in 0..car.buses.size {
+      senders = model.members(bus).filter(id => model.sends(id))
+      model.legs_to_bus[bus] = senders.filter_map(id => before[id]).min().map(legs => legs + 1)
+    }
+
+    for id in model.fitted().filter(id => id != car.modem) {
+      fewest = car.controllers[id].buses.filter_map(bus => model.legs_to_bus[bus]).min()
+      model.legs_to_controller[id] = fewest
+    }
+
+    if model.legs_to_controller == before { return model }
+  }
+}
+
+pub fn Model.has(self, id: Size) -> Bool { @car.controllers[id].trims.has(@trim) }
+pub fn Model.name(self, id: Size) -> Text { @car.controllers[id].name }
+pub fn Model.names(self, ids: [Size]) -> Text { ids.map(id => @name(id)).join(", ") }
+fn Model.sends(self, id: Size) -> Bool { id == @car.modem or @car.controllers[id].forwards }
+
+pub fn Model.fitted(self) -> List<Size> {
+  List<Size>.filled_by(@car.controllers.size, id => id).filter(id => @has(id))
+}
+
+pub fn Model.members(self, bus: Size) -> List<Size> {
+  @fitted().filter(id => @car.controllers[id].buses.has(bus))
+}
+
+pub fn Model.unreachable(self) -> List<Size> {
+  @fitted().filter(id => @legs_to_controller[id] is none)
+}
+
+// In a tie, a bus is fed by the gateway that's listed first.
+pub fn Model.bus_route(self, bus: Size) -> List<Leg>? {
+  legs = try @legs_to_bus[bus]
+  sender = try @members(bus).first_where(id => @sends(id) and @legs_to_controller[id] == legs - 1)
+  before = try @route(sender)
+  before + [Leg { sender, bus }]
+}
+
+// In a tie, a controller takes the update from the bus that it lists first.
+pub fn Model.route(self, id: Size) -> List<Leg>? {
+  legs = try @legs_to_controller[id]
+  if legs == 0 { return some([]) }
+  @bus_route(try @car.controllers[id].buses.first_where(bus => @legs_to_bus[bus] == legs))
+}
+
+pub fn Model.words(self, route: [Leg]) -> Text {
+  route.flat_map(leg => [@name(leg.sender), "[{@car.buses[leg.bus]}]"]).join(" > ")
+}
+
+// Those whose routes cross this gateway.
+pub fn Model.carried(self, gateway: Size) -> List<Size> {
+  if gateway == @car.modem { return [] }
+  @fitted().filter(id => (@route(id) else []).any(leg => leg.sender == gateway))
+}
+
+// Those that are lost when this gateway is taken out of the car.
+pub fn Model.cut_off(self, gateway: Size) -> List<Size> {
+  if gateway == @car.modem { return [] }
+  var without = copy @car
+  without.controllers[gateway].trims = []
+  Model(without, @trim).unreachable().filter(id => @legs_to_controller[id] is not none)
+}
