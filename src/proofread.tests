@@ -1,5 +1,6 @@
 // Checks a finished sheet or report against the car that it shows, whatever the layout.
 import ./car { Car, TrimId }
+import ./marks
 import ./model { Leg, Model }
 import ./routes
 import ./svg { arrow_buses, bus_at, captions, elements, groups, wires }
@@ -19,7 +20,9 @@ pub fn page(car: Car, trims: [TrimId], source: Str) {
     taps(car, sheet)
     unreachable_marks(car, trim, sheet)
     arrows(car, trim, sheet)
-    tables(Model(car, trim), sheet)
+    model = Model(car, trim)
+    tables(model, sheet)
+    marks.check(model, sheet)
   }
 }
 

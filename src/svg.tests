@@ -38,8 +38,8 @@ pub fn bus_at(sheet: Str, x: Int, y: Int) -> Text? {
   elements(group, "text")[0].text
 }
 
-// A wire's x, the y of each end, and the y of each bar that it hops over.
-pub data Wire { x: Int, top: Int, bottom: Int, hops: List<Int> }
+// A wire's x, the y of each end, the y of each bar that it hops over, and its color.
+pub data Wire { x: Int, top: Int, bottom: Int, hops: List<Int>, color: Text }
 
 pub fn wires(group: Str) -> List<Wire> {
   elements(group, "path").map(path => {
@@ -50,7 +50,8 @@ pub fn wires(group: Str) -> List<Wire> {
       if word == "a" { hops.push(numbers[i - 1] + numbers[i + 1]) }
     }
 
-    Wire { x: numbers[1], top: numbers[2], bottom: numbers[numbers.size - 1], hops }
+    color = path.attributes["stroke"]
+    Wire { x: numbers[1], top: numbers[2], bottom: numbers[numbers.size - 1], hops, color }
   })
 }
 
@@ -77,11 +78,16 @@ pub fn caption(group: Str) -> Text {
   lines[lines.size - 1].text
 }
 
+// The two corners of an arrowhead's base, and then its tip.
+pub fn corner_ys(arrow: Element) -> List<Int> {
+  arrow.attributes["points"].words().map(point => point.split(',').get(1)?.to_int() else 0)
+}
+
 // The buses at which this controller's arrows point out of its box, or else into it.
 pub fn arrow_buses(sheet: Str, group: Str, points_out: Bool) -> List<Text> {
   box_y = elements(group, "rect")[0].at("y")
   elements(group, "polygon").filter_map(arrow => {
-    ys = arrow.attributes["points"].words().map(point => point.split(',').get(1)?.to_int() else 0)
+    ys = corner_ys(arrow)
     if ((ys[2] - box_y).abs() > (ys[0] - box_y).abs()) != points_out { return none }
     dot = try elements(group, "circle").min_by(dot => (dot.at("cy") - ys[0]).abs())
     bus_at(sheet, dot.at("cx"), dot.at("cy"))
