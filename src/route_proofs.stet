@@ -18,6 +18,12 @@ spec fn buses_are_sound(car: Car, trim: TrimId, to_bus: [Route?], round: Int) ->
   }
 }
 
+spec fn all_follow(to_bus: [Route?], routes: [Route?]) -> Bool {
+  every found in routes {
+    if found is some(route) { follows_buses(to_bus, route) }
+  }
+}
+
 // No route has changed, and each new one has this many hops.
 spec fn only_gains(before: [Route?], after: [Route?], hops: Int) -> Bool {
   after.size == before.size and every i in 0..after.size {
@@ -113,6 +119,32 @@ proof fn none_is_shorter(
   claim if leads_to(car, trim, other, target) { is_within(to_controller[target], other.size) }
 
   if other.size > 0 and leads_to(car, trim, other, target) {
+    last = other[other.size - 1]
+    none_is_shorter(car, trim, to_controller, other[..other.size - 1], last.sender)
+  }
+}
+
+// No bus is more than one hop behind a sender on it.
+spec fn buses_are_settled(car: Car, to_controller: [Route?], to_bus: [Route?]) -> Bool {
+  to_bus.size == car.buses.size and every sender, found in to_controller {
+    if is_sender(car, sender) and found is some(route) {
+      every bus in car.controllers[sender].buses { is_within(to_bus[bus], route.size + 1) }
+    }
+  }
+}
+
+proof fn none_is_shorter_to_bus(
+  car: Car,
+  trim: TrimId,
+  to_controller: [Route?],
+  to_bus: [Route?],
+  other: [Hop],
+  bus: Int,
+) {
+  require is_settled(car, trim, to_controller), buses_are_settled(car, to_controller, to_bus)
+  claim if leads_onto(car, trim, other, bus) { is_within(to_bus[bus], other.size) }
+
+  if leads_onto(car, trim, other, bus) {
     last = other[other.size - 1]
     none_is_shorter(car, trim, to_controller, other[..other.size - 1], last.sender)
   }

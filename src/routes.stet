@@ -46,6 +46,16 @@ pub spec fn leads_to(car: Car, trim: TrimId, hops: [Hop], target: Int) -> Bool {
     }
 }
 
+pub spec fn leads_onto(car: Car, trim: TrimId, hops: [Hop], bus: Int) -> Bool {
+  hops.size > 0 and hops[hops.size - 1].bus == bus and is_way(car, trim, hops)
+}
+
+pub spec fn follows_buses(to_bus: [Route?], hops: [Hop]) -> Bool {
+  every i, hop in hops {
+    hop.bus < to_bus.size and to_bus[hop.bus] is some(route) and route == hops[..i + 1]
+  }
+}
+
 // The update spreads in rounds of one hop each, so the first route to arrive is a shortest one.
 pub fn find(car: Car, trim: TrimId) -> Routes {
   claim result.to_controller.size == car.controllers.size
@@ -62,6 +72,23 @@ pub fn find(car: Car, trim: TrimId) -> Routes {
     }
   }
 
+  // The same goes for each bus, whose color and caption come from its route.
+  claim result.to_bus.size == car.buses.size
+  claim every bus, found in result.to_bus {
+    if found is some(route) { leads_onto(car, trim, route, bus) }
+  }
+
+  claim every bus, found in result.to_bus {
+    every other: Route {
+      if leads_onto(car, trim, other, bus) { found is some(route) and route.size <= other.size }
+    }
+  }
+
+  // At each hop, a controller's route so far is that bus's route. So the two can't disagree.
+  claim every found in result.to_controller {
+    if found is some(route) { follows_buses(result.to_bus, route) }
+  }
+
   var to_controller = List<Route?>.filled(car.controllers.size, none)
   var to_bus = List<Route?>.filled(car.buses.size, none)
   if car.is_fitted(car.modem, trim) {
@@ -70,6 +97,7 @@ pub fn find(car: Car, trim: TrimId) -> Routes {
     loop {
       invariant has_sent(car, to_controller, to_bus, round)
       invariant has_received(car, trim, to_bus, to_controller)
+      invariant all_follow(to_bus, to_controller) and all_follow(to_bus, to_bus)
 
       send(car, trim, round, to_controller, edit to_bus)
       round += 1
@@ -85,6 +113,15 @@ pub fn find(car: Car, trim: TrimId) -> Routes {
     } by {
       none_is_shorter(car, trim, to_controller, other, target)
     }
+
+    prove buses_are_settled(car, to_controller, to_bus)
+    prove every bus in 0..car.buses.size {
+      every other: Route {
+        if leads_onto(car, trim, other, bus) { is_within(to_bus[bus], other.size) }
+      }
+    } by {
+      none_is_shorter_to_bus(car, trim, to_controller, to_bus, other, bus)
+    }
   }
 
   Routes { to_controller, to_bus }
@@ -96,6 +133,8 @@ fn send(car: Car, trim: TrimId, round: Int, to_controller: [Route?], edit to_bus
   proved require is_within(to_controller[car.modem], 0)
   proved require controllers_are_sound(car, trim, to_controller, round)
   proved require buses_are_sound(car, trim, to_bus, round)
+  proved require all_follow(to_bus, to_controller) and all_follow(to_bus, to_bus)
+  claim all_follow(to_bus, to_controller) and all_follow(to_bus, to_bus)
   claim only_gains(old to_bus, to_bus, round + 1) and buses_are_sound(car, trim, to_bus, round + 1)
   claim every sender in 0..car.controllers.size {
     has_filled(car, to_controller, to_bus, round, sender)
