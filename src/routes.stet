@@ -46,6 +46,16 @@ pub spec fn leads_to(car: Car, trim: TrimId, hops: [Hop], target: Int) -> Bool {
     }
 }
 
+// Each controller's route is a real one. And if there's any way to a controller, it has a route,
+// and one that's no longer.
+pub spec fn are_shortest(car: Car, trim: TrimId, to_controller: [Route?]) -> Bool {
+  to_controller.size == car.controllers.size and every target, found in to_controller {
+    (if found is some(route) { leads_to(car, trim, route, target) }) and every other: Route {
+      if leads_to(car, trim, other, target) { found is some(route) and route.size <= other.size }
+    }
+  }
+}
+
 pub spec fn leads_onto(car: Car, trim: TrimId, hops: [Hop], bus: Int) -> Bool {
   hops.size > 0 and hops[hops.size - 1].bus == bus and is_way(car, trim, hops)
 }
@@ -58,19 +68,7 @@ pub spec fn follows_buses(to_bus: [Route?], hops: [Hop]) -> Bool {
 
 // The update spreads in rounds of one hop each, so the first route to arrive is a shortest one.
 pub fn find(car: Car, trim: TrimId) -> Routes {
-  claim result.to_controller.size == car.controllers.size
-
-  // Every route that's found is a real one.
-  claim every target, found in result.to_controller {
-    if found is some(route) { leads_to(car, trim, route, target) }
-  }
-
-  // If there's any way to a controller, it gets a route, and one that's no longer.
-  claim every target, found in result.to_controller {
-    every other: Route {
-      if leads_to(car, trim, other, target) { found is some(route) and route.size <= other.size }
-    }
-  }
+  claim are_shortest(car, trim, result.to_controller)
 
   // The same goes for each bus, whose color and caption come from its route.
   claim result.to_bus.size == car.buses.size
