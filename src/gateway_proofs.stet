@@ -192,3 +192,60 @@ proof fn none_is_missed(
     none_is_missed(car, trim, gateway, is_reached, hops[..hops.size - 1], last.sender)
   }
 }
+
+// What follows from whether each of a controller's two lists is empty.
+pub spec fn lists_tell_role(
+  car: Car,
+  trim: TrimId,
+  to_controller: [Route?],
+  id: ControllerId,
+  lists: Dependents,
+) -> Bool {
+  (lists.cut_off.size > 0) == is_needed(car, trim, id)
+    and (lists.carried.size > 0) == is_crossed(to_controller, id)
+    and if lists.carried.size == 0 {
+      lists.cut_off.size == 0
+    } else {
+      id != car.modem and id < to_controller.size and to_controller[id] is not none
+    }
+}
+
+pub proof fn read_lists(
+  car: Car,
+  trim: TrimId,
+  to_controller: [Route?],
+  id: ControllerId,
+  lists: Dependents,
+) {
+  require routes.are_shortest(car, trim, to_controller)
+  require is_carried_by(to_controller, id, lists.carried),
+    is_cut_off_by(car, trim, id, lists.cut_off)
+  claim lists_tell_role(car, trim, to_controller, id, lists)
+
+  if lists.cut_off.size > 0 {
+    target = lists.cut_off[0]
+    prove is_only_way(car, trim, id, target)
+    prove to_controller[target] is not none
+    if to_controller[target] is some(route) and not crosses(route, id) {
+      is_way_around(car, trim, id, Chain { hops: route }, target)
+    }
+
+    prove lists.carried.has(target)
+  }
+
+  prove (lists.cut_off.size > 0) == is_needed(car, trim, id)
+  if lists.carried.size > 0 {
+    target = lists.carried[0]
+    prove carries(to_controller[target], id)
+    is_not_modem(car, trim, to_controller, id, target)
+    if to_controller[target] is some(route) {
+      prove every at in 1..route.size { to_controller[route[at].sender] is not none } by {
+        prove routes.leads_to(car, trim, route[..at], route[at].sender)
+      }
+    }
+  } else {
+    prove every target in 0..to_controller.size { not carries(to_controller[target], id) } by {
+      prove not lists.carried.has(target)
+    }
+  }
+}

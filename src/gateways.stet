@@ -33,6 +33,16 @@ pub spec fn is_only_way(car: Car, trim: TrimId, gateway: Int, target: Int) -> Bo
     and not has_way_around(car, trim, gateway, target)
 }
 
+pub spec fn is_needed(car: Car, trim: TrimId, gateway: Int) -> Bool {
+  opaque
+  any target: ControllerId { is_only_way(car, trim, gateway, target) }
+}
+
+pub spec fn is_crossed(to_controller: [Route?], gateway: Int) -> Bool {
+  opaque
+  any found in to_controller { carries(found, gateway) }
+}
+
 pub spec fn is_rising(ids: [ControllerId]) -> Bool {
   every j in 0..ids.size {
     every i in 0..j { ids[i] < ids[j] }

@@ -62,8 +62,42 @@ pub fn Sheet.new(car: Car, layout: Layout, trim: TrimId) -> Sheet {
     }
   }
 
+  // The captions, the colors and the footer come from this trim's routes and dependents.
+  claim result.trim == trim and result.routes == routes.find(car, trim)
+  claim result.dependents.size == car.controllers.size
+  claim every id, of_id in result.dependents {
+    gateways.is_carried_by(result.routes.to_controller, id, of_id.carried)
+      and gateways.is_cut_off_by(car, trim, id, of_id.cut_off)
+  }
+
+  // A controller is marked as the only way exactly when losing it would cut another off, and as a
+  // gateway of either kind exactly when a route crosses it.
+  claim every id, role in result.roles {
+    (role == :sole_gateway) == gateways.is_needed(car, trim, id)
+      and (role is :sole_gateway | :gateway) == gateways.is_crossed(result.routes.to_controller, id)
+  }
+
+  // Of the others that have a route, the modem and the spare gateways are marked as such.
+  claim every id, role in result.roles {
+    controller = car.controllers[id]
+    could_forward = controller.forwards and controller.buses.size > 1
+    match role {
+      :absent | :unreachable => true
+      :modem => id == car.modem
+      :sole_gateway | :gateway => id != car.modem
+      :spare_gateway => id != car.modem and could_forward
+      :endpoint => id != car.modem and not could_forward
+    }
+  }
+
   found = routes.find(car, trim)
   dependents = gateways.dependents(car, trim, found)
+  prove every id, of_id in dependents {
+    gateways.lists_tell_role(car, trim, found.to_controller, id, of_id)
+  } by {
+    gateways.read_lists(car, trim, found.to_controller, id, of_id)
+  }
+
   fitted = car.all_controllers().filter(id => car.is_fitted(id, trim))
   spans = layout.spans(car, fitted)
   Sheet {
