@@ -18,10 +18,16 @@ spec fn buses_are_sound(car: Car, trim: TrimId, to_bus: [Route?], round: Int) ->
   }
 }
 
-spec fn all_follow(to_bus: [Route?], routes: [Route?]) -> Bool {
-  every found in routes {
-    if found is some(route) { follows_buses(to_bus, route) }
+spec fn follows(to_controller: [Route?], to_bus: [Route?], found: Route?) -> Bool {
+  if found is some(route) {
+    follows_senders(to_controller, route) and follows_buses(to_bus, route)
   }
+}
+
+// The routes so far form a tree.
+spec fn all_follow(to_controller: [Route?], to_bus: [Route?]) -> Bool {
+  (every found in to_controller { follows(to_controller, to_bus, found) })
+    and every found in to_bus { follows(to_controller, to_bus, found) }
 }
 
 // No route has changed, and each new one has this many hops.

@@ -66,6 +66,24 @@ pub spec fn follows_buses(to_bus: [Route?], hops: [Hop]) -> Bool {
   }
 }
 
+pub spec fn follows_senders(to_controller: [Route?], hops: [Hop]) -> Bool {
+  every i, hop in hops {
+    hop.sender < to_controller.size
+      and to_controller[hop.sender] is some(route)
+      and route == hops[..i]
+  }
+}
+
+// Up to each of its hops, a controller's route is the sender's route, and then it's the bus's. So
+// routes that meet have come the same way, and one color and one arrow will do for them all.
+pub spec fn form_tree(found: Routes) -> Bool {
+  every to_target in found.to_controller {
+    if to_target is some(route) {
+      follows_senders(found.to_controller, route) and follows_buses(found.to_bus, route)
+    }
+  }
+}
+
 // The update spreads in rounds of one hop each, so the first route to arrive is a shortest one.
 pub fn find(car: Car, trim: TrimId) -> Routes {
   claim are_shortest(car, trim, result.to_controller)
@@ -82,10 +100,7 @@ pub fn find(car: Car, trim: TrimId) -> Routes {
     }
   }
 
-  // At each hop, a controller's route so far is that bus's route. So the two can't disagree.
-  claim every found in result.to_controller {
-    if found is some(route) { follows_buses(result.to_bus, route) }
-  }
+  claim form_tree(result)
 
   var to_controller = List<Route?>.filled(car.controllers.size, none)
   var to_bus = List<Route?>.filled(car.buses.size, none)
@@ -95,7 +110,7 @@ pub fn find(car: Car, trim: TrimId) -> Routes {
     loop {
       invariant has_sent(car, to_controller, to_bus, round)
       invariant has_received(car, trim, to_bus, to_controller)
-      invariant all_follow(to_bus, to_controller) and all_follow(to_bus, to_bus)
+      invariant all_follow(to_controller, to_bus)
 
       send(car, trim, round, to_controller, edit to_bus)
       round += 1
@@ -131,8 +146,8 @@ fn send(car: Car, trim: TrimId, round: Int, to_controller: [Route?], edit to_bus
   proved require is_within(to_controller[car.modem], 0)
   proved require controllers_are_sound(car, trim, to_controller, round)
   proved require buses_are_sound(car, trim, to_bus, round)
-  proved require all_follow(to_bus, to_controller) and all_follow(to_bus, to_bus)
-  claim all_follow(to_bus, to_controller) and all_follow(to_bus, to_bus)
+  proved require all_follow(to_controller, to_bus)
+  claim all_follow(to_controller, to_bus)
   claim only_gains(old to_bus, to_bus, round + 1) and buses_are_sound(car, trim, to_bus, round + 1)
   claim every sender in 0..car.controllers.size {
     has_filled(car, to_controller, to_bus, round, sender)

@@ -1,4 +1,6 @@
 // Decides what one trim's sheet shows, apart from how it looks.
+part sheet_proofs
+
 import ./car { BusId, Car, ControllerId, TrimId }
 import ./gateways { Dependents }
 import ./layout { Crossing, Layout, Span }
@@ -29,6 +31,26 @@ pub data Sheet {
   crossings: List<Crossing>,
 }
 
+// Some route has the controller put the update on the bus.
+pub spec fn sends_on(to_controller: [Route?], controller: Int, bus: Int) -> Bool {
+  any found in to_controller {
+    found is some(route) and any hop in route { hop.sender == controller and hop.bus == bus }
+  }
+}
+
+// The controller's own route ends on the bus.
+pub spec fn receives_on(to_controller: [Route?], controller: Int, bus: Int) -> Bool {
+  0 <= controller < to_controller.size
+    and to_controller[controller] is some(route)
+    and route.size > 0
+    and route[route.size - 1].bus == bus
+}
+
+pub spec fn is_flow(to_controller: [Route?], controller: Int, bus: Int, flow: Flow) -> Bool {
+  (flow == :onto_bus) == sends_on(to_controller, controller, bus)
+    and (flow == :from_bus) == receives_on(to_controller, controller, bus)
+}
+
 pub fn Sheet.new(car: Car, layout: Layout, trim: TrimId) -> Sheet {
   // A dot is only where one of the trim's controllers joins a bus, and each such place has one.
   claim every dot in result.dots {
@@ -43,6 +65,11 @@ pub fn Sheet.new(car: Car, layout: Layout, trim: TrimId) -> Sheet {
         any dot in result.dots { dot.controller == id and dot.bus == bus }
       }
     }
+  }
+
+  // Each dot's arrow shows which way the routes pass through it, if any do.
+  claim every dot in result.dots {
+    is_flow(result.routes.to_controller, dot.controller, dot.bus, dot.flow)
   }
 
   // Each of the trim's controllers is either marked unreachable, and then no route leads to it, or
@@ -132,17 +159,47 @@ fn role_of(
 
 // Every connection that a route uses is at one end of some route's last hop.
 fn used_connections(found: Routes) -> Map<(ControllerId, BusId), Flow> {
+  proved require routes.form_tree(found)
+  claim every controller: ControllerId {
+    every bus: BusId {
+      is_flow(found.to_controller, controller, bus, result.get((controller, bus)) else :unused)
+    }
+  }
+
   var flows = Map<(ControllerId, BusId), Flow>()
   for receiver, route in found.to_controller {
+    invariant has_last_hops(found.to_controller, flows, receiver)
+
     hop = route?.last() else continue
+    prove every other in 0..found.to_controller.size {
+      not ends_with(found.to_controller[other], receiver, hop.bus)
+    } by {
+      goes_one_way(found, other, receiver, hop.bus)
+    }
+
+    proof goes_one_way(found, receiver, hop.sender, hop.bus)
     flows[(hop.sender, hop.bus)] = :onto_bus
     flows[(receiver, hop.bus)] = :from_bus
+  }
+
+  prove every controller: ControllerId {
+    every bus: BusId {
+      sends_on(found.to_controller, controller, bus)
+        == is_last_hop(found.to_controller, found.to_controller.size, controller, bus)
+    }
+  } by {
+    each_hop_is_last(found, controller, bus)
   }
 
   flows
 }
 
 fn dots_of(car: Car, trim: TrimId, found: Routes) -> List<Dot> {
+  proved require routes.form_tree(found)
+  claim every dot in result {
+    is_flow(found.to_controller, dot.controller, dot.bus, dot.flow)
+  }
+
   flows = used_connections(found)
   var dots = List<Dot>()
   for controller in 0..car.controllers.size {
