@@ -39,6 +39,10 @@ pub fn outline(frame: Frame, look: Look) -> Html {
 pub data Drawing { car: read Car, geometry: read Geometry, sheet: read Sheet }
 
 pub fn Drawing.network(self) -> Html {
+  // Each box is drawn by `box`, for this sheet.
+  claim never uses outline except [Drawing.box]
+  claim before Drawing.box(drawn, _) { drawn.geometry == @geometry }
+
   buses = List.filled_by(@car.buses.size, bus => @bus(bus))
   controllers = List.filled_by(@car.controllers.size, id => @controller(id))
   "{@bands()}{buses}{controllers}"
@@ -155,6 +159,13 @@ fn Drawing.connection(self, dot: Dot) -> Html {
 }
 
 fn Drawing.box(self, id: ControllerId) -> List<Html> {
+  // The geometry alone says where the box goes, and the controller's role how it looks.
+  claim before outline(drawn, style) {
+    drawn == @geometry.frame(id) and style == look_of(@sheet.roles[id])
+  }
+
+  claim outline.calls.size == 1
+
   x = @geometry.tap_x(id)
   frame = @geometry.frame(id)
   look = look_of(@sheet.roles[id])

@@ -3,6 +3,7 @@ import io
 import system
 import unicode
 import ./car { Car, TrimId }
+import ./drawing
 import ./listing
 import ./page
 import ./report
@@ -49,6 +50,13 @@ fn read_listing(path: Path?, out: Path?) -> List<u8> {
 }
 
 fn run(options: Options) {
+  // Whichever trims are chosen, their sheets get the layout of the whole listing.
+  claim before page.draw(drawn, layout, _) {
+    last listing.parse returned listed and drawn == listed and layout == search.arrange(listed)
+  }
+
+  claim never uses drawing.Drawing.network except [page.draw]
+
   car = listing.parse(read_listing(options.file.path(), options.out?.path()))
   trims = chosen_trims(car, options.trim)
   output = if options.routes {

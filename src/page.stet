@@ -26,6 +26,9 @@ fn header(car: Car, sheet: Sheet) -> List<Html> {
 }
 
 pub fn draw(car: Car, take layout: Layout, trims: [TrimId]) -> Text {
+  // Every sheet is drawn with the same geometry, in which the chosen trims have no say.
+  claim before Drawing.network(drawn) { drawn.geometry == Geometry(car, layout) }
+
   geometry = Geometry(car, layout)
   width = geometry.page_width
   var sheets = List<Html>(), top = 0
