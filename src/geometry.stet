@@ -36,6 +36,17 @@ pub type Geometry {
   grid_left: Int,
   row_tops: List<Int>,  // and then the bottom of the last row
 }
+  claim @box_width > 0 and @box_height > 0
+  claim @row_tops.size == @layout.row_count() + 1 and has_room(@layout, @box_height, @row_tops)
+
+// Each row ends below its bar, and below the boxes that hang from that.
+spec fn has_room(layout: Layout, box_height: Int, row_tops: [Int]) -> Bool {
+  every row in 0..row_tops.size - 1 {
+    has_boxes = any place in layout.places { place.top == row }
+    end = row_tops[row] + above_bar + if has_boxes { bar_to_box + box_height } else { 0 }
+    every later in row + 1..row_tops.size { end < row_tops[later] }
+  }
+}
 
 pub fn Geometry.new(car: Car, take layout: Layout) -> Geometry {
   name_lines =
@@ -53,6 +64,8 @@ pub fn Geometry.new(car: Car, take layout: Layout) -> Geometry {
 
   var row_tops: List<Int> = [header_height]
   for row in 0..layout.row_count() {
+    invariant row_tops.size == row + 1 and has_room(layout, box_height, row_tops)
+
     has_boxes = layout.places.any(place => place.top == row)
     height = if has_boxes {
       above_bar + bar_to_box + box_height + below_box
@@ -95,5 +108,29 @@ pub fn Geometry.frame(self, id: ControllerId) -> Frame {
     top: @row_y(@layout.places[id].top) + bar_to_box,
     width: @box_width,
     height: @box_height,
+  }
+}
+
+// The rectangle around a controller's box and its tap, which runs down the middle of the box from
+// its highest bar to its lowest.
+fn Geometry.territory(self, id: ControllerId) -> Frame {
+  frame = @frame(id)
+  place = @layout.places[id]
+  top = @row_y(place.top)
+  Frame { ..frame, top, height: max(frame.bottom(), @row_y(place.bottom)) - top }
+}
+
+spec fn are_apart(a: Frame, b: Frame) -> Bool {
+  a.left + a.width < b.left
+    or b.left + b.width < a.left
+    or a.top + a.height < b.top
+    or b.top + b.height < a.top
+}
+
+// In pixels too, no box or tap touches another controller's.
+pub proof fn controllers_are_apart(car: Car, geometry: Geometry, a: ControllerId, b: ControllerId) {
+  require geometry.layout.is_valid(car), a < b < car.controllers.size
+  claim if geometry.territory(a) returns first and geometry.territory(b) returns second {
+    are_apart(first, second)
   }
 }

@@ -17,8 +17,17 @@ test "boxes are on the page, and clear of each other and of the bars" (seed: Int
   for id, frame in frames {
     expect margin < frame.left and frame.left + frame.width < geometry.page_width
     expect header_height < frame.top and frame.bottom() < geometry.map_bottom()
+
+    // The proof that controllers are apart is about this rectangle, so it has to hold all of one.
+    territory = geometry.territory(id)
+    expect territory.left == frame.left < geometry.tap_x(id) < frame.left + territory.width
+    expect territory.width == frame.width
+    expect territory.top < frame.top and frame.bottom() <= territory.bottom()
     for bus in 0..car.buses.size {
       expect not frame.top <= geometry.bar_y(bus) <= frame.bottom()
+      if car.joins(id, bus) {
+        expect territory.top <= geometry.bar_y(bus) <= territory.bottom()
+      }
     }
 
     for other in frames[..id] {

@@ -54,19 +54,58 @@ pub fn Layout.crossings(self, car: Car, drawn: [ControllerId], spans: [Span?]) -
   crossings
 }
 
+pub spec fn share_a_cell(a: Place, b: Place) -> Bool {
+  a.column == b.column and a.top <= b.bottom and b.top <= a.bottom
+}
+
+// It's within the rows that the sheet has, and covers those of all the controller's buses.
+pub spec fn Layout.reaches_buses(self, car: Car, id: ControllerId) -> Bool {
+  place = @places[id]
+  place.top <= place.bottom <= @bus_rows.size
+    and (place.bottom < @bus_rows.size or place.top == place.bottom)
+    and every bus in car.controllers[id].buses { place.top <= @bus_rows[bus] <= place.bottom }
+}
+
 // Checks that each bus has a row to itself, that each tap reaches all of its buses, and that no two
 // controllers share a cell.
 pub fn Layout.is_valid(self, car: Car) -> Bool {
+  claim if result {
+    @places.size == car.controllers.size
+      and @bus_rows.size == car.buses.size
+      and every id, place in @places {
+        @reaches_buses(car, id) and every other in @places[..id] { not share_a_cell(place, other) }
+      }
+  }
+
   if @places.size != car.controllers.size { return false }
   if @bus_rows.sorted() != List<Size>.filled_by(car.buses.size, row => row) { return false }
 
   var taken = Set<(Int, Int)>()
   for id, place in @places {
+    invariant every done in 0..id {
+      @reaches_buses(car, done)
+        and (every other in @places[..done] { not share_a_cell(@places[done], other) })
+        and every row in @places[done].top..=@places[done].bottom {
+          taken.has((row, @places[done].column))
+        }
+    }
+
     rows = car.controllers[id].buses.map(bus => @bus_rows[bus])
     if place.top != (rows.min() else car.buses.size) { return false }
     if place.bottom != (rows.max() else car.buses.size) { return false }
-    for row in place.top..=place.bottom {
+    prove @reaches_buses(car, id)
+    spec before = taken
+    for row in place.top..place.bottom + 1 {
+      invariant every cell in before { taken.has(cell) }
+      invariant every done in place.top..row {
+        taken.has((done, place.column)) and not before.has((done, place.column))
+      }
+
       if not taken.add((row, place.column)) { return false }
+    }
+
+    prove every other in @places[..id] { not share_a_cell(place, other) } by {
+      prove if share_a_cell(place, other) { before.has((max(place.top, other.top), place.column)) }
     }
   }
 
