@@ -111,3 +111,39 @@ test "so are any car's" (seed: Int) with scenarios {
   set_time_limit(120s)
   check_command(samples.random_lineup(seed, max_buses: 5, max_extras: 7))
 }
+
+test "so are those of a tangled car, whose taps have to hop even in the best layout"
+    with scenarios {
+  set_time_limit(120s)
+
+  // Five buses that are each linked to all the others can't be drawn without a crossing.
+  var car = samples.sketch("01 02* 03 04 12* 13 14 23* 24 34*")
+  car.trims = ["T0", "T1"]
+  for id, edit controller in car.controllers {
+    controller.trims = if id % 3 == 1 { [0] } else { [0, 1] }
+  }
+
+  check_command(car)
+  with_tool(() => {
+    taps = svg.wires(output_for(car))
+    expect taps.any(tap => not tap.hops.is_empty())
+  })
+}
+
+test "any name is either refused or drawn" (name: Text) with scenarios {
+  var car = samples.sketch("0 01* 1")
+  car.model = name
+  car.trims[0] = name
+  car.buses[1] = name
+  car.controllers[1].name = name
+  with_tool(() => {
+    result = run_command("-", input: samples.listing_of(car))
+    if result.exit_code == 1 {
+      expect result.stdout == "" and result.stderr.starts_with("busmap: ")
+    } else {
+      expect result.exit_code == 0
+      proofread.stacking(result.stdout)
+      expect svg.captions(result.stdout) == ["modem", "only way to 1", "via 1 gateway"]
+    }
+  })
+}

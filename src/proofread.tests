@@ -41,7 +41,7 @@ pub fn stacking(source: Str) {
     bottom = top + paper.at("height")
 
     // The other checks take coordinates as they're written, so nothing else may move a shape.
-    expect not sheet.contains("transform")
+    expect not sheet.split('<').any(tag => tag.cut('>').0.contains("transform"))
   }
 
   expect bottom == root.at("height")

@@ -61,6 +61,13 @@ test "the bars of a small network without loops have no slack" {
   expect flaws(car, arrange(car)) == (0, taps - car.buses.size)
 }
 
+test "the search keeps a network without loops free of crossings, even with islands" (seed: Int) {
+  set_time_limit(120s)
+  var car = samples.random_tree(seed, 10)
+  car.controllers[seed.floor_mod(10)].buses = []
+  expect flaws(car, arrange(car)).0 == 0
+}
+
 test "the modem's bus goes at the top" {
   expect arrange(samples.sketch("2 21* 10* 0")).bus_rows == [2, 1, 0]
 }
