@@ -44,7 +44,6 @@ proof fn is_not_modem(car: Car, trim: TrimId, to_controller: [Route?], gateway: 
   claim gateway != car.modem and car.controllers[car.modem].trims.has(trim)
 
   if to_controller[target] is some(route) {
-    prove route[0].sender == car.modem
     prove every at in 1..route.size { route[at].sender != route[0].sender } by {
       crosses_once(car, trim, to_controller, target, at)
     }

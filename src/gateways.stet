@@ -93,6 +93,7 @@ fn cut_off_by(
   proved require is_carried_by(to_controller, gateway, carried)
   claim is_cut_off_by(car, trim, gateway, result)
 
+  // For any other controller, the route that was found is a way around.
   prove every target in 0..car.controllers.size {
     if to_controller[target] is some(route) and not crosses(route, gateway) {
       has_way_around(car, trim, gateway, target)
@@ -136,8 +137,6 @@ fn members_of_buses(car: Car, trim: TrimId) -> List<List<ControllerId>> {
 
   var members = List<List<ControllerId>>.filled(car.buses.size, [])
   for id, controller in car.controllers {
-    invariant lists_members(car, trim, members, id, 0)
-
     if not car.is_fitted(id, trim) { continue }
     for at, bus in controller.buses {
       invariant lists_members(car, trim, members, id, at)
@@ -174,9 +173,7 @@ fn reached_without(
 
     if sender == gateway or not routes.can_send(car, sender) { continue }
     for at, bus in car.controllers[sender].buses {
-      invariant is_sound(car, trim, gateway, is_reached, waiting) and is_reached[sender]
       invariant has_spread(car, gateway, is_reached, is_fed, waiting, sender)
-      invariant has_delivered(members, is_fed, is_reached)
       invariant every i in 0..at { is_fed[car.controllers[sender].buses[i]] }
 
       if is_fed[bus] { continue }
@@ -189,6 +186,7 @@ fn reached_without(
     }
   }
 
+  // With nobody waiting, no hop leads anywhere new, and so no chain of hops does.
   prove is_closed(car, trim, gateway, is_reached)
   prove every id in 0..car.controllers.size {
     every way: Chain {

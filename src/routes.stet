@@ -119,6 +119,8 @@ pub fn find(car: Car, trim: TrimId) -> Routes {
 
     // Once a round changes nothing, no hop leads anywhere sooner, and so no chain of hops does.
     prove is_settled(car, trim, to_controller)
+
+    // So each controller's route is a shortest one.
     prove every target in 0..car.controllers.size {
       every other: Route {
         if leads_to(car, trim, other, target) { is_within(to_controller[target], other.size) }
@@ -127,6 +129,7 @@ pub fn find(car: Car, trim: TrimId) -> Routes {
       none_is_shorter(car, trim, to_controller, other, target)
     }
 
+    // And so is each bus's, which is one hop longer than its nearest sender's.
     prove buses_are_settled(car, to_controller, to_bus)
     prove every bus in 0..car.buses.size {
       every other: Route {

@@ -171,13 +171,12 @@ fn used_connections(found: Routes) -> Map<(ControllerId, BusId), Flow> {
     invariant has_last_hops(found.to_controller, flows, receiver)
 
     hop = route?.last() else continue
+
+    // No controller sends on the bus that it got the update from, so no flow is overwritten.
     prove every other in 0..found.to_controller.size {
       not ends_with(found.to_controller[other], receiver, hop.bus)
-    } by {
-      goes_one_way(found, other, receiver, hop.bus)
     }
 
-    proof goes_one_way(found, receiver, hop.sender, hop.bus)
     flows[(hop.sender, hop.bus)] = :onto_bus
     flows[(receiver, hop.bus)] = :from_bus
   }

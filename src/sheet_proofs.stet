@@ -28,27 +28,9 @@ spec fn has_last_hops(
   }
 }
 
-// No controller sends on the bus that it got the update from, since that bus has only one route.
-proof fn goes_one_way(found: Routes, target: Int, sender: Int, bus: Int) {
-  require routes.form_tree(found), 0 <= target < found.to_controller.size
-  claim if ends_with(found.to_controller[target], sender, bus) {
-    not receives_on(found.to_controller, sender, bus)
-  }
-}
-
 // A hop that isn't a route's last is the last on the route to the next sender.
 proof fn each_hop_is_last(found: Routes, sender: Int, bus: Int) {
   require routes.form_tree(found)
   claim sends_on(found.to_controller, sender, bus)
     == is_last_hop(found.to_controller, found.to_controller.size, sender, bus)
-
-  prove every target, to_target in found.to_controller {
-    if to_target is some(route) {
-      every at, hop in route {
-        next = if at + 1 < route.size { route[at + 1].sender } else { target }
-        next < found.to_controller.size
-          and ends_with(found.to_controller[next], hop.sender, hop.bus)
-      }
-    }
-  }
 }
