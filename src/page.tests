@@ -33,6 +33,17 @@ test "every sheet of any car is right, and none covers another" (seed: Int) {
   }
 }
 
+// Random cars seldom have routes this long, or all of these roles at once.
+test "so is a sheet with every kind of box, and with more gateways in a row than there are colors" {
+  var car = samples.sketch("0 01* 01* 12* 23* 34* 45* 5 6 0")
+  car.controllers[9].trims = []
+  proofread.page(car, [0], draw(car, samples.quick_layout(car), [0]))
+  expect captions(sheets_of(car)[0]) == [
+    "modem", "forwards to 5", "spare gateway", "only way to 4", "only way to 3", "only way to 2",
+    "only way to 1", "via 5 gateways", "UNREACHABLE", "not fitted",
+  ]
+}
+
 test "each box says what part its controller plays" {
   sheets = sheets_of(samples.small())
   expect captions(sheets[0])
