@@ -48,18 +48,38 @@ refused.
 ## What's proved, and what's tested
 
 Proved, for each trim of any network that has been read:
-- Each route starts at the modem, follows real connections, and passes only through forwarding
-  controllers that the trim has. No other route to that controller crosses fewer gateways.
+- Each route, to a controller or to a bus, starts at the modem, follows real connections, and passes
+  only through forwarding controllers that the trim has. No other route there crosses fewer
+  gateways, and a controller or a bus lacks a route only if there is none.
+- Routes that meet have come the same way, so a bus's route agrees with those of the controllers that
+  it feeds.
 - A controller of the trim is classed as unreachable exactly when no route leads to it.
-- A sheet's list of dots has each connection of the trim's controllers, and nothing else.
+- A gateway's list of who would be cut off has just those that have a route, but none that avoids
+  it, and has each once. It's classed as the only way exactly when there's at least one. The other
+  classes (gateway with a backup, spare gateway, modem, not fitted) are exact too.
+- A sheet's list of dots has each connection of the trim's controllers, and nothing else. Each dot is
+  marked as sending or receiving exactly when a route does that there.
+- The rectangle that a controller's box gets on its sheet depends on the listing alone, and not on
+  the trim or on `--trim`. Its style is the one for its class.
 
-Checked on every run: no two controllers, with their taps, share a cell of the layout's grid.
+Those proofs stop at the lists, classes and rectangles. They don't cover the SVG or the text that's
+made from them, and they don't rule out a crash.
+
+Checked on every run: no two controllers, with their taps, share a cell of the layout's grid. It's
+proved that any layout which passes also keeps their boxes, and the lines that their taps follow,
+apart in pixels. That the search always finds such a layout is only tested.
 
 Only tested:
-- Reading the listing, and turning the routes, classes and dots into SVG or text. The tests read the
-  SVG of random networks back, and check its dots, hops, arrows and unreachable marks, and that each
-  controller is in the same place on every sheet.
-- Who is cut off without a gateway, against taking that gateway out and routing again.
+- Reading the listing, and that `--out` doesn't overwrite it.
+- The SVG. The tests read it back for random networks of up to five trims, both from the command
+  itself and with a rougher layout that has more crossings. They check:
+  - that each controller has its box, and where the boxes, bars, taps, dots, hops and arrows are
+  - the fills, outlines, route colors, captions, tooltips, key, tables and the count under the title,
+    against a plain model that shares no routing code with the program
+  - that no sheet covers another, and that `--trim` gives the same sheet as the whole page does
+- The text of `--routes`, and which of two equally short routes is taken, against the same model.
 - How tidy the layout is. It comes from a search, which matches an exhaustive one's crossings on
   small networks, but may miss the best order on large ones. A car with 150 controllers takes about
   3 seconds.
+
+Text widths are estimates, and no test draws the text in a real font.
