@@ -51,19 +51,19 @@ Proved, for each trim of any network that has been read:
 - Each route, to a controller or to a bus, starts at the modem, follows real connections, and passes
   only through forwarding controllers that the trim has. No other route there crosses fewer
   gateways, and a controller or a bus lacks a route only if there is none.
-- Routes that meet have come the same way, so a bus's route agrees with those of the controllers that
-  it feeds.
+- Routes that meet have come the same way, so a bus's route agrees with those of the controllers
+  that it feeds.
 - A controller of the trim is classed as unreachable exactly when no route leads to it.
 - A gateway's list of who would be cut off has just those that have a route, but none that avoids
   it, and has each once. It's classed as the only way exactly when there's at least one. The other
   classes (gateway with a backup, spare gateway, modem, not fitted) are exact too.
-- A sheet's list of dots has each connection of the trim's controllers, and nothing else. Each dot is
-  marked as sending or receiving exactly when a route does that there.
+- A sheet's list of dots has each connection of the trim's controllers, and nothing else. Each dot
+  is marked as sending or receiving exactly when a route does that there.
 - The rectangle that a controller's box gets on its sheet depends on the listing alone, and not on
-  the trim or on `--trim`. Its style is the one for its class.
+  the trim or on `--trim`.
 
 Those proofs stop at the lists, classes and rectangles. They don't cover the SVG or the text that's
-made from them, and they don't rule out a crash.
+made from them, or that each title is over the right trim's map, and they don't rule out a crash.
 
 Checked on every run: no two controllers, with their taps, share a cell of the layout's grid. It's
 proved that any layout which passes also keeps their boxes, and the lines that their taps follow,
