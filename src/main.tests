@@ -77,6 +77,13 @@ test "the listing isn't overwritten" with scenarios {
   })
 }
 
+test "nor is it when it's piped in" with scenarios {
+  with_tool(() => {
+    result = run_command("- -o small.json", input: small)
+    expect read_file("small.json") == small and result.exit_code == 2
+  })
+}
+
 // What the command prints for this car, when nothing goes wrong.
 fn output_for(car: Car, options: Str = "") -> Text {
   result = run_command("- {options}", input: samples.listing_of(car))

@@ -22,11 +22,16 @@ cmp saved.svg printed.svg
 
 # The listing isn't overwritten when it comes through standard input, but another old file is.
 cp "$examples/small.json" small.json
-code=0
-"$PROGRAM" - --out small.json < small.json 2> err || code=$?
-test "$code" = 2
-grep -q 'would overwrite the listing' err
-cmp small.json "$examples/small.json"
+expect_refusal() {
+  code=0
+  "$PROGRAM" - --out small.json 2> err || code=$?
+  test "$code" = 2
+  grep -q 'would overwrite the listing' err
+  cmp small.json "$examples/small.json"
+}
+expect_refusal < small.json
+expect_refusal <> small.json
+cat small.json | expect_refusal
 "$PROGRAM" - --out saved.svg < small.json
 cat small.json | "$PROGRAM" - --out printed.svg
 cmp saved.svg printed.svg
