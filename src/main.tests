@@ -1,5 +1,5 @@
 // These tests run the real main on a simulated machine.
-import server/scenarios { CommandResult, read_file, run_command }
+import server/scenarios { CommandResult, read_file, run_command, write_file }
 import ./proofread
 import ./samples
 import ./svg
@@ -81,6 +81,46 @@ test "nor is it when it's piped in" with scenarios {
   with_tool(() => {
     result = run_command("- -o small.json", input: small)
     expect read_file("small.json") == small and result.exit_code == 2
+  })
+}
+
+// What a file that holds this listing may look like on someone's disk.
+fn saved_forms(source: Str) -> List<Text> {
+  [
+    source,
+    "\u{feff}\r\n{source}\r\n",
+    source.replace(`"modem"`, `"modme"`),
+    source.replace(`"modem"`, `"model"`),
+    "// A comment that's stripped on the way in\n{source}",
+  ]
+}
+
+test "no listing is ever replaced, whatever the command reads and writes" (seed: Int)
+    with scenarios {
+  set_time_limit(120s)
+  source = samples.listing_of(samples.random_car(seed, max_buses: 2, max_controllers: 3))
+  with_tool(() => {
+    for saved in saved_forms(source) {
+      write_file("car.json", saved)
+      for arguments in ["-", "- --routes", "car.json", "small.json --routes"] {
+        result = run_command("{arguments} -o car.json", input: source)
+        expect read_file("car.json") == saved
+        expect result.exit_code != 0 and result.stdout == ""
+      }
+    }
+  })
+}
+
+test "but the command's own output is, and so is any other file" (seed: Int) with scenarios {
+  set_time_limit(120s)
+  var car = samples.random_car(seed, max_buses: 2, max_controllers: 3)
+  car.model = `{"controllers": []}`
+  with_tool(() => {
+    routes = output_for(car, "--routes")
+    for old_contents in [output_for(car), routes, "", "controllers", `{"name": "other"}`] {
+      write_file("out", old_contents)
+      expect output_for(car, "--routes -o out") == "" and read_file("out") == routes
+    }
   })
 }
 
