@@ -33,5 +33,6 @@
 - On each sheet, a bar spans only the controllers that the trim has. A bus with none keeps its row.
 - A controller may join no bus. It's drawn in a row at the bottom.
 - A spare gateway is one that forwards and joins several buses, but that no route crosses.
-- `--out` refuses to overwrite the listing, whether that's named or given by `- < FILE`, and leaves an
-  old file as it was if the run fails. It can't tell where a pipe's contents came from.
+- `--out` refuses to replace any listing, whether or not it's the one that was read. That's a JSON
+  file with `controllers` at its top, even if it has mistakes or comments. It also refuses a file
+  that it isn't allowed to read, and leaves an old file as it was if the run fails.

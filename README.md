@@ -70,7 +70,8 @@ proved that any layout which passes also keeps their boxes, and the lines that t
 apart in pixels. That the search always finds such a layout is only tested.
 
 Only tested:
-- Reading the listing, and that `--out` doesn't overwrite it.
+- Reading the listing, and that `--out` doesn't overwrite one. It's proved that every save comes
+  after that check, but not that the check recognizes a listing.
 - The SVG. The tests read it back for random networks of up to five trims, both from the command
   itself and with a rougher layout that has more crossings. They check:
   - that each controller has its box, and where the boxes, bars, taps, dots, hops and arrows are

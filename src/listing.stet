@@ -79,3 +79,10 @@ pub fn parse(source: [u8]) -> Car {
     modem: controllers.find(listing.modem, "\"modem\""),
   }
 }
+
+// Whether someone meant this as a listing, even if `parse` would find a mistake in it.
+pub fn resembles_one(source: [u8]) -> Bool {
+  lenient = json.Options { allow_duplicates: true, allow_comments: true }
+  document = json.parse_with(source, lenient) catch _ { return false }
+  document.at("controllers").value() is not :missing
+}

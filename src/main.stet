@@ -31,22 +31,11 @@ fn chosen_trims(car: Car, choice: Str?) -> List<TrimId> {
   [trim]
 }
 
-// Refuses a listing that `out` would overwrite, even one that's redirected to standard input.
-fn read_listing(path: Path?, out: Path?) -> List<u8> {
-  refusal = BadOption { message: "--out would overwrite the listing" }
-  if path is some(input) {
-    if out is some(target) and io.is_same_file(input, target) { fail refusal }
-    return io.reader(input).read_all()
-  }
-
-  redirected = io.open_stdin() else return io.read_stdin()
-  if out is some(target)
-      and io.stat(target) is some(stat)
-      and stat.is_same_file(redirected.stat()) {
-    fail refusal
-  }
-
-  redirected.read_all()
+// Nothing says where a pipe's contents came from, so this goes by what's in the file.
+fn holds_listing(out: Path?) -> Bool {
+  path = out else return false
+  stat = io.stat(path) else return false
+  stat.kind == :file and listing.resembles_one(io.read(path))
 }
 
 fn run(options: Options) {
@@ -57,7 +46,11 @@ fn run(options: Options) {
 
   claim never uses drawing.Drawing.network except [page.draw]
 
-  car = listing.parse(read_listing(options.file.path(), options.out?.path()))
+  // The only write is the output's, and it never lands on a listing.
+  claim before io.save_or_print(target, _) { last holds_listing(target) returned false }
+  claim never uses files except [files.read, io.save_or_print]
+
+  car = listing.parse(io.reader_or_stdin(options.file.path()).read_all())
   trims = chosen_trims(car, options.trim)
   output = if options.routes {
     trims.map(trim => report.write(car, trim)).join("\n")
@@ -65,7 +58,12 @@ fn run(options: Options) {
     page.draw(car, search.arrange(car), trims)
   }
 
-  io.save_or_print(options.out?.path(), add => add(output))
+  out = options.out?.path()
+  if holds_listing(out) {
+    fail BadOption { message: "--out would overwrite a listing" }
+  }
+
+  io.save_or_print(out, add => add(output))
 }
 
 fn report_error(exit_code: u8, message: Str) -> u8 {

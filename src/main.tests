@@ -72,7 +72,7 @@ test "draws a sheet for each trim, or for one, and prints or saves it" with scen
 test "the listing isn't overwritten" with scenarios {
   with_tool(() => {
     expect run_command("small.json -o small.json")
-      == CommandResult { exit_code: 2, stderr: "busmap: --out would overwrite the listing\n" }
+      == CommandResult { exit_code: 2, stderr: "busmap: --out would overwrite a listing\n" }
     expect read_file("small.json") == small
   })
 }

@@ -20,13 +20,13 @@ echo '{}' | "$PROGRAM" - --out saved.svg 2> err || code=$?
 test "$code" = 1
 cmp saved.svg printed.svg
 
-# The listing isn't overwritten when it comes through standard input, but another old file is.
+# The listing isn't overwritten however it reaches standard input, but another old file is.
 cp "$examples/small.json" small.json
 expect_refusal() {
   code=0
   "$PROGRAM" - --out small.json 2> err || code=$?
   test "$code" = 2
-  grep -q 'would overwrite the listing' err
+  grep -q 'would overwrite a listing' err
   cmp small.json "$examples/small.json"
 }
 expect_refusal < small.json
