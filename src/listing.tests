@@ -46,6 +46,16 @@ test "a repeated name is refused" {
     == `"Mirror" names the bus "Door LIN" twice`
 }
 
+test "so is one that's repeated with a difference that can't be seen" {
+  twin = each("Body  CAN", "Body\u{a0}CAN", "Body CAN\u{200b}")
+  expect mistake_with(`"Backbone", "Body CAN", `, "\"Backbone\", \"Body CAN\", \"{twin}\", ")
+    == "the bus \"{twin}\" is listed twice"
+}
+
+test "a name with nothing to see in it is blank" {
+  expect mistake_with("Radio", "\u{200b}") == `"controllers[1].name": can't be blank`
+}
+
 test "a mistake in the JSON says where it is" {
   expect mistake_with(`"forwards": true}`, `"forward": true}`)
     == `"controllers[2]": line 9: forward isn't allowed here. Did you mean forwards?`
