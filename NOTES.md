@@ -25,8 +25,9 @@
 - In a trim that lacks the modem, every controller is unreachable.
 - Among equally short routes, a bus is fed by the gateway that's listed first, and a controller takes
   the update from the bus that it lists first.
-- Names match whatever their case, or the spaces at their ends. A name can't be blank or contain
-  control characters.
+- Names match whatever their case, their invisible characters, the spaces at their ends, or the kind
+  and number of spaces between their words. A name can't be blank or invisible, or contain control
+  characters or marks that set the direction of text.
 - The layout is chosen once, with every trim's controllers in it, even under `--trim`. The same
   listing always gives the same picture, but a change to the listing may move any controller.
 - A network without loops is drawn with no crossings.

@@ -1,4 +1,5 @@
 // A car model's network: its buses, the controllers that join them, and the trims that have each.
+import unicode
 
 // Buses, controllers and trims are known by their positions in a Car's lists.
 pub type BusId = Size
@@ -35,4 +36,15 @@ pub fn Car.title(self, trim: TrimId) -> Text { "{@model}: {@trims[trim]}" }
 
 pub fn Car.names_of(self, ids: [ControllerId]) -> Text {
   ids.map(id => @controllers[id].name).join(", ")
+}
+
+// Names are compared by this key. It leaves out case, invisible characters, and the kind and number
+// of spaces, since a reader of the sheet couldn't tell two things apart by those.
+pub fn name_key(name: Str) -> Text {
+  var visible = ""
+  for char in name.chars {
+    if not unicode.is_default_ignorable(char) { visible.push_char(char) }
+  }
+
+  unicode.name_key(unicode.words(visible).join(" "))
 }

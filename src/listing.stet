@@ -1,10 +1,9 @@
 // Reads the JSON file in which the update group lists a model's buses and controllers.
 import json { Json }
-import unicode
-import ./car { Car, Controller }
+import ./car { Car, Controller, name_key }
 
 type Name = Text
-  where not unicode.trim(it).is_empty(), "can't be blank",
+  where not name_key(it).is_empty(), "can't be blank",
     not it.chars.any(char => char.is_unsafe_to_print()), "can't contain control characters"
 
 type TrimNames = List<Name> where it.size > 0, "needs at least one trim, or else leave it out"
@@ -32,7 +31,7 @@ type Names { kind: Text, positions: Map<Text, Size> }
 fn Names.new(kind: Str, names: [Name]) -> Names {
   var positions = Map<Text, Size>()
   for position, name in names {
-    key = unicode.name_key(name)
+    key = name_key(name)
     if positions.has(key) {
       fail Mistake { message: "the {kind} \"{name}\" is listed twice" }
     }
@@ -45,7 +44,7 @@ fn Names.new(kind: Str, names: [Name]) -> Names {
 
 // `user` is whatever mentions the name, for the message.
 fn Names.find(self, name: Str, user: Str) -> Size {
-  @positions.get(unicode.name_key(name))
+  @positions.get(name_key(name))
     else fail Mistake { message: "{user} names the {@kind} \"{name}\", which isn't listed" }
 }
 

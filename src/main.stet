@@ -1,8 +1,7 @@
 import cli
 import io
 import system
-import unicode
-import ./car { Car, TrimId }
+import ./car { Car, TrimId, name_key }
 import ./drawing
 import ./listing
 import ./page
@@ -26,7 +25,7 @@ data BadOption { message: Text }
 
 fn chosen_trims(car: Car, choice: Str?) -> List<TrimId> {
   name = choice else return List.filled_by(car.trims.size, trim => trim)
-  trim = car.trims.find_where(listed => unicode.name_key(listed) == unicode.name_key(name))
+  trim = car.trims.find_where(listed => name_key(listed) == name_key(name))
     else fail BadOption { message: "there's no trim \"{name}\", only {car.trims.join(", ")}" }
   [trim]
 }
