@@ -65,9 +65,10 @@ Proved, for each trim of any network that has been read:
 Those proofs stop at the lists, classes and rectangles. They don't cover the SVG or the text that's
 made from them, or that each title is over the right trim's map, and they don't rule out a crash.
 
-Checked on every run: no two controllers, with their taps, share a cell of the layout's grid. It's
-proved that any layout which passes also keeps their boxes, and the lines that their taps follow,
-apart in pixels. That the search always finds such a layout is only tested.
+Checked before every picture is drawn: each bus has a row to itself, and no two controllers, with
+their taps, share a cell of the layout's grid. It's proved that any layout which passes also keeps
+their boxes, and the lines that their taps follow, apart in pixels. That the search always finds
+such a layout is only tested.
 
 Only tested:
 - Reading the listing, and that `--out` doesn't overwrite one. It's proved that every save comes

@@ -77,6 +77,11 @@ pub fn Layout.is_valid(self, car: Car) -> Bool {
       }
   }
 
+  // If two bars shared a row, a dot on one would look like a connection to the other.
+  claim if result {
+    every bus, row in @bus_rows { row < car.buses.size and not @bus_rows[..bus].has(row) }
+  }
+
   if @places.size != car.controllers.size { return false }
   if @bus_rows.sorted() != List<Size>.filled_by(car.buses.size, row => row) { return false }
 
