@@ -9,6 +9,16 @@
 - **Does a forwarding controller forward between all of its buses?** Taken as yes, in both
   directions.
 - **Which comes first, short bars or few crossings?** Few crossings, since a crossing can be misread.
+- **Whose crossings count?** Those of one map with every trim's controllers in it. So a trim that
+  has no loops can still have crossings, if other trims add loops. The layout could count each
+  sheet's own crossings, which would make the search slower.
+- **Is a gateway spare if it stands in for nothing?** Taken as yes. One whose other bus is empty in
+  this trim is called a spare gateway, though it's no backup. It could be drawn as a plain box.
+- **May names be in Hebrew or Arabic?** They're accepted, and the map is right, but a viewer reverses
+  that part of a written route, as in `[Backbone] > [bus] < gateway`. Each name could be wrapped in
+  marks that fix its direction.
+- **May a name contain `,` or `>`?** Taken as yes, though "Door, left" then reads as two controllers
+  in a list. Such names could be quoted or refused.
 
 ## Rules that must always hold
 1. A dot appears wherever a controller joins a bus, and nowhere else.
@@ -30,7 +40,7 @@
   characters or marks that set the direction of text.
 - The layout is chosen once, with every trim's controllers in it, even under `--trim`. The same
   listing always gives the same picture, but a change to the listing may move any controller.
-- A network without loops is drawn with no crossings.
+- A network that has no loops, even with every trim's controllers in it, is drawn with no crossings.
 - On each sheet, a bar spans only the controllers that the trim has. A bus with none keeps its row.
 - A controller may join no bus. It's drawn in a row at the bottom.
 - A spare gateway is one that forwards and joins several buses, but that no route crosses.

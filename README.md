@@ -82,6 +82,6 @@ Only tested:
 - The text of `--routes`, and which of two equally short routes is taken, against the same model.
 - How tidy the layout is. It comes from a search, which matches an exhaustive one's crossings on
   small networks, but may miss the best order on large ones. A car with 150 controllers takes about
-  3 seconds.
+  3 seconds. It can take 20 seconds or more if many controllers each join dozens of buses.
 
 Text widths are estimates, and no test draws the text in a real font.
