@@ -70,6 +70,45 @@ test "draws a sheet for each trim, or for one, and prints or saves it" with scen
   })
 }
 
+const idle_gateways = """
+  \{"model": "Wren", "modem": "Modem", "trims": ["Base", "Plus"],
+   "buses": ["Backbone", "Body CAN", "Media CAN", "Roof LIN"],
+   "controllers": [
+    \{"name": "Modem", "buses": ["Backbone"]},
+    \{"name": "Gateway", "buses": ["Backbone", "Body CAN"], "forwards": true},
+    \{"name": "Backup", "buses": ["Backbone", "Body CAN"], "forwards": true},
+    \{"name": "Head unit", "buses": ["Backbone", "Media CAN"], "forwards": true},
+    \{"name": "Amplifier", "buses": ["Media CAN"], "trims": ["Plus"]},
+    \{"name": "Roof", "buses": ["Body CAN", "Roof LIN"], "forwards": true}]}
+  """
+
+test "of the gateways that no route crosses, only one that links others is spare" with scenarios {
+  with_tool(() => {
+    write_file("car.json", idle_gateways)
+    expect run_command("car.json --out car.svg") == CommandResult {}
+    sheets = svg.sheets(read_file("car.svg") else panic("it was saved"))
+    expect sheets.map(sheet => svg.captions(sheet)) == [
+      ["modem", "forwards to 1", "spare gateway", "direct", "not fitted", "via 1 gateway"],
+      [
+        "modem", "forwards to 1", "spare gateway", "only way to 1", "via 1 gateway",
+        "via 1 gateway",
+      ],
+    ]
+
+    expect run_command("car.json --routes --trim Base") == CommandResult {
+      stdout: """
+        Wren: Base
+        Modem      modem
+        Gateway    0 gateways  Modem > [Backbone]
+        Backup     0 gateways  Modem > [Backbone]
+        Head unit  0 gateways  Modem > [Backbone]
+        Roof       1 gateway   Modem > [Backbone] > Gateway > [Body CAN]
+
+        """,
+    }
+  })
+}
+
 test "the listing isn't overwritten" with scenarios {
   with_tool(() => {
     expect run_command("small.json -o small.json")

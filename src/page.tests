@@ -117,3 +117,11 @@ test "names can't add markup" {
   picture = draw(car, samples.quick_layout(car), [0])
   expect not picture.contains("<b>") and picture.contains("&lt;b&gt;&amp;")
 }
+
+test "a gateway that's alone on its other bus isn't spare" {
+  var car = samples.kestrel()
+  (head_unit, tuner) = (3, 7)
+  car.controllers[tuner].trims = [1, 2]
+  expect sheets_of(car).map(sheet => captions(sheet)[head_unit])
+    == ["direct", "only way to 2", "only way to 4"]
+}
