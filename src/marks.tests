@@ -93,7 +93,8 @@ fn expected_box(model: Model, id: Size) -> (Look, Text) {
   if lost > 0 { return (:orange, "only way to {lost}") }
   if carried > 0 { return (:pale_yellow, "forwards to {carried}") }
   controller = model.car.controllers[id]
-  if controller.forwards and controller.buses.size > 1 { return (:yellow_outline, "spare gateway") }
+  shared_buses = controller.buses.count(bus => model.members(bus) != [id])
+  if controller.forwards and shared_buses >= 2 { return (:yellow_outline, "spare gateway") }
   (:plain, distance(route.size))
 }
 

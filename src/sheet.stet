@@ -51,6 +51,21 @@ pub spec fn is_flow(to_controller: [Route?], controller: Int, bus: Int, flow: Fl
     and (flow == :from_bus) == receives_on(to_controller, controller, bus)
 }
 
+// The trim has another controller on the bus.
+pub spec fn has_neighbor(car: Car, trim: TrimId, id: ControllerId, bus: BusId) -> Bool {
+  any other, controller in car.controllers {
+    other != id and controller.trims.has(trim) and controller.buses.has(bus)
+  }
+}
+
+pub spec fn shares_two_buses(car: Car, trim: TrimId, id: ControllerId) -> Bool {
+  any first in car.controllers[id].buses {
+    any second in car.controllers[id].buses {
+      first != second and has_neighbor(car, trim, id, first) and has_neighbor(car, trim, id, second)
+    }
+  }
+}
+
 pub fn Sheet.new(car: Car, layout: Layout, trim: TrimId) -> Sheet {
   // A dot is only where one of the trim's controllers joins a bus, and each such place has one.
   claim every dot in result.dots {
@@ -104,10 +119,10 @@ pub fn Sheet.new(car: Car, layout: Layout, trim: TrimId) -> Sheet {
       and (role is :sole_gateway | :gateway) == gateways.is_crossed(result.routes.to_controller, id)
   }
 
-  // Of the others that have a route, the modem and the spare gateways are marked as such.
+  // Of the others that have a route, the modem and the spare gateways are marked as such. A spare
+  // forwards, and has two buses that each join another of the trim's controllers.
   claim every id, role in result.roles {
-    controller = car.controllers[id]
-    could_forward = controller.forwards and controller.buses.size > 1
+    could_forward = car.controllers[id].forwards and shares_two_buses(car, trim, id)
     match role {
       :absent | :unreachable => true
       :modem => id == car.modem

@@ -40,3 +40,22 @@ test "the connections that are marked as used are those that the routes take" (s
 
   expect Set.of(sheet.dots.filter(dot => dot.flow != :unused)) == taken
 }
+
+// Each of a spare's buses needs a neighbor, which may be the modem, and may be the same on both.
+test "a spare gateway has company on at least two buses" {
+  expect sheet_of(samples.sketch("01 01*"), 0).roles[1] == :spare_gateway
+  expect sheet_of(samples.sketch("0 012* 02"), 0).roles[1] == :spare_gateway
+  expect sheet_of(samples.sketch("0 012* 0 0"), 0).roles[1] == :endpoint
+}
+
+test "a spare's tap leads along two bars to other controllers' dots" (seed: Int) {
+  car = samples.random_lineup(seed)
+  for trim in 0..car.trims.size {
+    sheet = sheet_of(car, trim)
+    for id, role in sheet.roles {
+      if role != :spare_gateway { continue }
+      others = sheet.dots.filter(dot => dot.controller != id and car.joins(id, dot.bus))
+      expect Set.of(others.map(dot => dot.bus)).size >= 2
+    }
+  }
+}
