@@ -12,8 +12,6 @@
 - **Whose crossings count?** Those of one map with every trim's controllers in it. So a trim that
   has no loops can still have crossings, if other trims add loops. The layout could count each
   sheet's own crossings, which would make the search slower.
-- **Is a gateway spare if it stands in for nothing?** Taken as yes. One whose other bus is empty in
-  this trim is called a spare gateway, though it's no backup. It could be drawn as a plain box.
 - **May names be in Hebrew or Arabic?** They're accepted, and the map is right, but a viewer reverses
   that part of a written route, as in `[Backbone] > [bus] < gateway`. Each name could be wrapped in
   marks that fix its direction.
@@ -29,6 +27,8 @@
 5. A gateway is called the only way to a controller exactly when losing it would cut that one off.
 6. A controller is in the same place on every trim's sheet.
 7. No box or tap lies on another controller's box or tap.
+8. A gateway is marked spare exactly when it has a route, no route crosses it, and at least two of
+   its buses each join another controller that the trim has. The modem counts as a controller.
 
 ## Other rules
 - The modem sends on all of its buses, whether or not it forwards, and isn't counted as a gateway.
@@ -43,7 +43,6 @@
 - A network that has no loops, even with every trim's controllers in it, is drawn with no crossings.
 - On each sheet, a bar spans only the controllers that the trim has. A bus with none keeps its row.
 - A controller may join no bus. It's drawn in a row at the bottom.
-- A spare gateway is one that forwards and joins several buses, but that no route crosses.
 - `--out` refuses to replace any listing, whether or not it's the one that was read. That's a JSON
   file with `controllers` at its top, even if it has mistakes or comments. It also refuses a file
   that it isn't allowed to read, and leaves an old file as it was if the run fails.

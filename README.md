@@ -41,6 +41,10 @@ refused.
   Gray wiring is on no route.
 - An **orange** box is a gateway that's the only way to some controllers. A **pale yellow** one is
   on routes too, but there's a way around it.
+- A **spare gateway**, with a yellow outline, has a route but no route crosses it, and at least two
+  of its buses each join another controller of this trim, which may be the modem. "Spare" means no
+  more than that, and doesn't promise that it could stand in for any gateway. Any other gateway that
+  has a route, but that no route crosses, looks like a controller that doesn't forward.
 - A **red, dashed** box is unreachable. A **dotted** one holds the place of a controller that this
   trim lacks.
 - The tables below the map give each route, and who would be cut off if each gateway failed.

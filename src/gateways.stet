@@ -132,7 +132,7 @@ fn carried_by_each(car: Car, trim: TrimId, to_controller: [Route?]) -> List<List
 }
 
 // For each bus, the trim's controllers that join it.
-fn members_of_buses(car: Car, trim: TrimId) -> List<List<ControllerId>> {
+pub fn members_of_buses(car: Car, trim: TrimId) -> List<List<ControllerId>> {
   claim lists_members(car, trim, result, car.controllers.size, 0)
 
   var members = List<List<ControllerId>>.filled(car.buses.size, [])

@@ -13,7 +13,7 @@ pub type Role =
   | modem
   | sole_gateway   // Some controller has no other way.
   | gateway        // Routes cross it, but each has another way.
-  | spare_gateway  // It could forward between buses, but no route crosses it.
+  | spare_gateway  // It links buses that other controllers are on, but no route crosses it.
   | endpoint
 
 // Which way an update passes through a connection.
@@ -59,6 +59,7 @@ pub spec fn has_neighbor(car: Car, trim: TrimId, id: ControllerId, bus: BusId) -
 }
 
 pub spec fn shares_two_buses(car: Car, trim: TrimId, id: ControllerId) -> Bool {
+  opaque
   any first in car.controllers[id].buses {
     any second in car.controllers[id].buses {
       first != second and has_neighbor(car, trim, id, first) and has_neighbor(car, trim, id, second)
@@ -140,13 +141,14 @@ pub fn Sheet.new(car: Car, layout: Layout, trim: TrimId) -> Sheet {
     gateways.read_lists(car, trim, found.to_controller, id, of_id)
   }
 
+  links_others = links_others_of_each(car, trim)
   fitted = car.all_controllers().filter(id => car.is_fitted(id, trim))
   spans = layout.spans(car, fitted)
   Sheet {
     trim,
     roles: List.filled_by(
       car.controllers.size,
-      id => role_of(car, trim, id, found.to_controller[id], dependents[id]),
+      id => role_of(car, trim, id, found.to_controller[id], dependents[id], links_others[id]),
     ),
     dots: dots_of(car, trim, found),
     crossings: layout.crossings(car, fitted, spans),
@@ -156,20 +158,48 @@ pub fn Sheet.new(car: Car, layout: Layout, trim: TrimId) -> Sheet {
   }
 }
 
+// For each controller, whether at least two of its buses each join another that the trim has.
+fn links_others_of_each(car: Car, trim: TrimId) -> List<Bool> {
+  claim result.size == car.controllers.size
+  claim every id, links in result { links == shares_two_buses(car, trim, id) }
+
+  members = gateways.members_of_buses(car, trim)
+  var links = List<Bool>()
+  for id, controller in car.controllers {
+    invariant links.size == id
+    invariant every done in 0..id { links[done] == shares_two_buses(car, trim, done) }
+
+    shared = controller.buses.filter(bus => members[bus].any(other => other != id))
+    prove every bus in shared {
+      controller.buses.has(bus) and has_neighbor(car, trim, id, bus)
+    }
+
+    prove every bus in controller.buses {
+      if has_neighbor(car, trim, id, bus) { shared.has(bus) }
+    }
+
+    has_two = shared.any(bus => bus != shared[0])
+    prove has_two == shares_two_buses(car, trim, id)
+    links.push(has_two)
+  }
+
+  links
+}
+
 fn role_of(
   car: Car,
   trim: TrimId,
   id: ControllerId,
   route: Route?,
   dependents: Dependents,
+  links_others: Bool,
 ) -> Role {
   if not car.is_fitted(id, trim) { return :absent }
   if route is none { return :unreachable }
   if id == car.modem { return :modem }
   if not dependents.cut_off.is_empty() { return :sole_gateway }
   if not dependents.carried.is_empty() { return :gateway }
-  controller = car.controllers[id]
-  if controller.forwards and controller.buses.size > 1 { :spare_gateway } else { :endpoint }
+  if car.controllers[id].forwards and links_others { :spare_gateway } else { :endpoint }
 }
 
 // Every connection that a route uses is at one end of some route's last hop.
