@@ -125,3 +125,26 @@ test "a gateway that's alone on its other bus isn't spare" {
   expect sheets_of(car).map(sheet => captions(sheet)[head_unit])
     == ["direct", "only way to 2", "only way to 4"]
 }
+
+test "names are quoted in the tables and the tooltips, but not in the boxes or on the buses" {
+  var car = samples.sketch("0 01* 1 2")
+  car.buses[1] = "CAN, rear"
+  for id, name in ["Modem [5G]", "ETH>CAN", "Door, left", "Door, right"] {
+    car.controllers[id].name = name
+  }
+
+  sheet = sheets_of(car)[0].replace("&gt;", ">").replace("&quot;", `"`)
+  route = `"Modem [5G]" > [B0] > "ETH>CAN" > ["CAN, rear"]`
+  expect footer_text(sheet).ends_with(
+    [
+      `Unreachable|No route from "Modem [5G]"|"Door, right"`,
+      `Routes|"Modem [5G]" > [B0]|"ETH>CAN"|` + route + `|"Door, left"`,
+      `Cut off if a gateway fails|"ETH>CAN"|"Door, left"`,
+    ].join("|")
+  )
+  expect sheet.contains("<title>{route} > \"Door, left\"</title>")
+  expect sheet.contains(`<title>"Door, right": UNREACHABLE</title>`)
+  expect groups(sheet, "controller").map(group => svg.name(group))
+    == car.controllers.map(controller => controller.name)
+  expect groups(sheet, "bus").map(bus => elements(bus, "text")[0].text) == car.buses
+}
