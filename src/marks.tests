@@ -109,7 +109,7 @@ fn check_box(model: Model, id: Size, group: Str) {
   name = model.name(id)
   route = model.route(id) else []
   tooltip = if route.is_empty() { "{name}: {caption}" } else { "{model.words(route)} > {name}" }
-  expect group.replace("&gt;", ">").contains("<title>{tooltip}</title>")
+  expect svg.tooltip(group) == tooltip
 }
 
 // The color of the routes that pass between this controller and this bus, if any do.

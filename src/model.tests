@@ -1,6 +1,7 @@
 // A slow, plain model of one trim's updates, written from the rules in NOTES.md. It must share no
 // code with what it checks.
 import ./car { Car }
+import ./readback
 
 pub data Leg { sender: Size, bus: Size }
 
@@ -37,8 +38,14 @@ pub fn Model.new(car: Car, trim: Size) -> Model {
   }
 }
 
+fn written(name: Str) -> Text {
+  has_mark = [",", ">", "[", "]"].any(mark => name.contains(mark))
+  if not has_mark and not readback.as_seen(name).starts_with(`"`) { return name }
+  `"` + name.split('"').list().join(`""`) + `"`
+}
+
 pub fn Model.has(self, id: Size) -> Bool { @car.controllers[id].trims.has(@trim) }
-pub fn Model.name(self, id: Size) -> Text { @car.controllers[id].name }
+pub fn Model.name(self, id: Size) -> Text { written(@car.controllers[id].name) }
 pub fn Model.names(self, ids: [Size]) -> Text { ids.map(id => @name(id)).join(", ") }
 fn Model.sends(self, id: Size) -> Bool { id == @car.modem or @car.controllers[id].forwards }
 
@@ -70,7 +77,7 @@ pub fn Model.route(self, id: Size) -> List<Leg>? {
 }
 
 pub fn Model.words(self, route: [Leg]) -> Text {
-  route.flat_map(leg => [@name(leg.sender), "[{@car.buses[leg.bus]}]"]).join(" > ")
+  route.flat_map(leg => [@name(leg.sender), "[{written(@car.buses[leg.bus])}]"]).join(" > ")
 }
 
 // Those whose routes cross this gateway.

@@ -1,6 +1,7 @@
 // These tests use a quick layout, which has more crossings than the one that the command draws.
 import ./lettering
 import ./proofread
+import ./readback { Twins }
 import ./samples
 import ./svg { box_corners, captions, elements, groups }
 
@@ -76,7 +77,7 @@ test "a controller's tooltip has its whole route" {
 }
 
 fn footer_text(sheet: Str) -> Text {
-  elements(groups(sheet, "footer")[0], "text").map(line => line.text.replace("&gt;", ">")).join("|")
+  elements(groups(sheet, "footer")[0], "text").map(line => line.text).join("|")
 }
 
 test "the footer names who's unreachable, each route, and who's behind each gateway" {
@@ -101,8 +102,7 @@ test "no text runs off its sheet" {
   sheet = sheets_of(each(samples.small(), samples.kestrel()))[1]
   paper = elements(sheet, "rect")[0]
   for line in elements(sheet, "text") {
-    size =
-      lettering.width(line.text.replace("&gt;", ">").replace("&#39;", "'"), line.at("font-size"))
+    size = lettering.width(line.text, line.at("font-size"))
     right = line.at("x") + if line.attributes["text-anchor"] == "middle" { size / 2 } else { size }
     expect 0 < line.at("y") < paper.at("height") and right < paper.at("width")
   }
@@ -133,7 +133,7 @@ test "names are quoted in the tables and the tooltips, but not in the boxes or o
     car.controllers[id].name = name
   }
 
-  sheet = sheets_of(car)[0].replace("&gt;", ">").replace("&quot;", `"`)
+  sheet = sheets_of(car)[0]
   route = `"Modem [5G]" > [B0] > "ETH>CAN" > ["CAN, rear"]`
   expect footer_text(sheet).ends_with(
     [
@@ -142,9 +142,34 @@ test "names are quoted in the tables and the tooltips, but not in the boxes or o
       `Cut off if a gateway fails|"ETH>CAN"|"Door, left"`,
     ].join("|")
   )
-  expect sheet.contains("<title>{route} > \"Door, left\"</title>")
-  expect sheet.contains(`<title>"Door, right": UNREACHABLE</title>`)
+  expect groups(sheet, "controller")[2..].map(group => svg.tooltip(group))
+    == [route + ` > "Door, left"`, `"Door, right": UNREACHABLE`]
   expect groups(sheet, "controller").map(group => svg.name(group))
     == car.controllers.map(controller => controller.name)
   expect groups(sheet, "bus").map(bus => elements(bus, "text")[0].text) == car.buses
+}
+
+test "a sheet is right whatever marks and spaces are in its names" (seed: Int) {
+  car = samples.with_odd_names(samples.random_lineup(seed), seed)
+  proofread.page(car, [0], draw(car, samples.quick_layout(car), [0]))
+}
+
+test "every list and route on a sheet reads back into the names that it was made from" (seed: Int) {
+  plain = samples.random_lineup(seed)
+  twins = Twins { plain, odd: samples.with_odd_names(plain, seed, max_parts: each(4, 60)) }
+  (plain_sheet, odd_sheet) = (sheets_of(plain)[0], sheets_of(twins.odd)[0])
+
+  (plain_rows, odd_rows) = (svg.footer_rows(plain_sheet), svg.footer_rows(odd_sheet))
+  expect odd_rows.size == plain_rows.size
+  for at, row in plain_rows {
+    twins.check(row.names, odd_rows[at].names, ",")
+    if row.subject == "This trim has no modem" { continue }
+    lead = "No route from "
+    twins.check(row.subject.trim_prefix(lead), odd_rows[at].subject.trim_prefix(lead), ">")
+  }
+
+  odd_groups = groups(odd_sheet, "controller")
+  for id, group in groups(plain_sheet, "controller") {
+    twins.check(svg.tooltip(group).cut(':').0, svg.tooltip(odd_groups[id]).cut(':').0, ">")
+  }
 }

@@ -2,6 +2,7 @@
 import ./car { Car, TrimId }
 import ./marks
 import ./model { Leg, Model }
+import ./readback { as_seen }
 import ./routes
 import ./svg { arrow_buses, bus_at, captions, elements, groups, wires }
 
@@ -95,7 +96,7 @@ pub fn dots(car: Car, trim: TrimId, sheet: Str) {
   var dot_count = 0
   for id, group in groups(sheet, "controller") {
     controller = car.controllers[id]
-    expect svg.name(group) == controller.name
+    expect svg.name(group) == controller.name.words().list().join(" ")
     own = wires(group)
     touched = circles
       .filter(
@@ -192,7 +193,8 @@ fn tables(model: Model, sheet: Str) {
     rows.push(svg.Row { table: "Cut off if a gateway fails", subject, names: model.names(lost) })
   }
 
-  expect svg.footer_rows(sheet) == rows
+  expect svg.footer_rows(sheet)
+    == rows.map(row => svg.Row { ..row, subject: as_seen(row.subject), names: as_seen(row.names) })
 }
 
 // What --routes prints for a trim, apart from the spaces that line up its columns.
@@ -216,5 +218,5 @@ pub fn report(car: Car, trim: TrimId, text: Str) {
     }
   }
 
-  expect text.lines().map(line => line.words().list().join(" ")) == lines
+  expect text.lines().map(line => line.words().list()) == lines.map(line => line.words().list())
 }

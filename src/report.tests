@@ -1,4 +1,5 @@
 import ./proofread
+import ./readback { Twins }
 import ./samples
 
 test "the report has each route, and just the gateways that are the only way" (seed: Int) {
@@ -6,3 +7,26 @@ test "the report has each route, and just the gateways that are the only way" (s
     for trim in 0..car.trims.size { proofread.report(car, trim, write(car, trim)) }
   }
 }
+
+test "so does the report of a car with marks and spaces in its names" (seed: Int) {
+  car = samples.with_odd_names(samples.random_lineup(seed), seed)
+  proofread.report(car, 0, write(car, 0))
+}
+
+test "every list and route in it reads back into the names that it was made from" (seed: Int) {
+  plain = samples.random_lineup(seed)
+  twins = Twins { plain, odd: samples.with_odd_names(plain, seed) }
+  (plain_report, odd_report) = (write(plain, 0), write(twins.odd, 0))
+  odd_lines = odd_report.lines()
+  for at, line in plain_report.lines() {
+    if line.cut_text(" is the only way to ") is (gateway, some(lost)) {
+      (odd_gateway, odd_lost) = odd_lines[at].cut_text(" is the only way to ")
+      twins.check(gateway, odd_gateway, ",")
+      twins.check(lost, odd_lost else "", ",")
+    } else if route_column(line) is some(route) {
+      twins.check(route, route_column(odd_lines[at]) else "", ">")
+    }
+  }
+}
+
+fn route_column(line: Str) -> Str? { line.cut_text(" gateway").1?.trim_prefix("s") }

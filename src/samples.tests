@@ -90,6 +90,45 @@ pub fn random_lineup(seed: Int, max_buses: Int = 8, max_extras: Int = 9) -> Car 
   }
 }
 
+const name_parts: List<Text> = [
+  ",",
+  ", ",
+  " , ",
+  ">",
+  " > ",
+  "[",
+  "]",
+  `"`,
+  `"`,
+  " ",
+  " ",
+  "\u{a0}",
+  "\u{200b}",
+  "&",
+  "Door",
+  " left rear door module",
+  "网关",
+]
+
+// The same car, with names that are full of the marks and spaces that lists and routes are written
+// with. A number somewhere in each keeps them distinct.
+pub fn with_odd_names(take car: Car, seed: Int, max_parts: Int = 4) -> Car {
+  var rng = random.new(seed), renamed = car
+  for bus, edit name in renamed.buses { name = odd_name(bus, max_parts, edit rng) }
+  for id, edit controller in renamed.controllers {
+    controller.name = odd_name(id, max_parts, edit rng)
+  }
+
+  renamed
+}
+
+fn odd_name(number: Int, max_parts: Int, edit rng: random.Rng) -> Text {
+  var parts: List<Text> = ["{number}"]
+  for _ in 0..rng.between(0, max_parts) { parts.push(name_parts[rng.below(name_parts.size)]) }
+  rng.shuffle(edit parts)
+  parts.join("")
+}
+
 fn bus_names(count: Size) -> List<Text> { List.filled_by(count, bus => "B{bus}") }
 
 // A car whose network has no loops: each controller joins one of the buses so far, and perhaps some

@@ -1,4 +1,5 @@
 // Reads the finished SVG as a person would, by where its shapes are.
+import ./readback { as_seen }
 
 // An XML element, with the text that follows its opening tag.
 pub data Element { attributes: Map<Text, Text>, text: Text }
@@ -14,8 +15,17 @@ pub fn elements(source: Str, tag: Str) -> List<Element> {
     parts = inside.split('"').list()
     var attributes = Map<Text, Text>()
     for i in 0..parts.size - 1 by 2 { attributes[parts[i].trim().trim_suffix("=")] = parts[i + 1] }
-    Element { attributes, text: (after else "").cut('<').0 }
+    Element { attributes, text: unescape((after else "").cut('<').0) }
   })
+}
+
+fn unescape(text: Str) -> Text {
+  text
+    .replace("&gt;", ">")
+    .replace("&lt;", "<")
+    .replace("&quot;", `"`)
+    .replace("&#39;", "'")
+    .replace("&amp;", "&")
 }
 
 pub fn groups(source: Str, class: Str) -> List<Text> {
@@ -73,6 +83,8 @@ pub fn name(group: Str) -> Text {
   lines[..lines.size - 1].join(" ")
 }
 
+pub fn tooltip(group: Str) -> Text { unescape((group.cut_text("<title>").1 else "").cut('<').0) }
+
 pub fn caption(group: Str) -> Text {
   lines = elements(group, "text")
   lines[lines.size - 1].text
@@ -115,7 +127,7 @@ pub fn footer_rows(sheet: Str) -> List<Row> {
 
     edit row = rows[rows.size - 1]
     edit cell = if is_subject { row.subject } else { row.names }
-    cell = "{cell} {line.text.replace("&gt;", ">")}".trim()
+    cell = as_seen("{cell} {line.text}")
     last_y = max(last_y, line.at("y"))
   }
 
