@@ -15,8 +15,6 @@
 - **May names be in Hebrew or Arabic?** They're accepted, and the map is right, but a viewer reverses
   that part of a written route, as in `[Backbone] > [bus] < gateway`. Each name could be wrapped in
   marks that fix its direction.
-- **May a name contain `,` or `>`?** Taken as yes, though "Door, left" then reads as two controllers
-  in a list. Such names could be quoted or refused.
 
 ## Rules that must always hold
 1. A dot appears wherever a controller joins a bus, and nowhere else.
@@ -29,6 +27,8 @@
 7. No box or tap lies on another controller's box or tap.
 8. A gateway is marked spare exactly when it has a route, no route crosses it, and at least two of
    its buses each join another controller that the trim has. The modem counts as a controller.
+9. A written list or route can be read back into just the names that it was made from, wherever its
+   lines break.
 
 ## Other rules
 - The modem sends on all of its buses, whether or not it forwards, and isn't counted as a gateway.
@@ -38,6 +38,9 @@
 - Names match whatever their case, their invisible characters, the spaces at their ends, or the kind
   and number of spaces between their words. A name can't be blank or invisible, or contain control
   characters or marks that set the direction of text.
+- A name counts as beginning with `"`, and so is quoted, even if spaces or invisible characters come
+  first. Nobody can see those, so rule 9 would fail otherwise.
+- A tooltip that has no route, as in `"Door, left": UNREACHABLE`, quotes its name like any other.
 - The layout is chosen once, with every trim's controllers in it, even under `--trim`. The same
   listing always gives the same picture, but a change to the listing may move any controller.
 - A network that has no loops, even with every trim's controllers in it, is drawn with no crossings.

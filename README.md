@@ -49,6 +49,10 @@ refused.
   trim lacks.
 - The tables below the map give each route, and who would be cut off if each gateway failed.
 
+In those tables, in tooltips and in `--routes`, a name is put in double quotes if it contains `,`,
+`>`, `[` or `]`, or begins with `"`. Inside the quotes each `"` is doubled, and a bus's brackets go
+outside them, as in `Modem > ["CAN, rear"] > "Display, 15"""`.
+
 ## What's proved, and what's tested
 
 Proved, for each trim of any network that has been read:
@@ -84,6 +88,8 @@ Only tested:
     against a plain model that shares no routing code with the program
   - that no sheet covers another, and that `--trim` gives the same sheet as the whole page does
 - The text of `--routes`, and which of two equally short routes is taken, against the same model.
+- That each list and route, on a sheet or in `--routes`, reads back into its names. The tests draw
+  names that are full of commas, brackets, quotes and spaces.
 - How tidy the layout is. It comes from a search, which matches an exhaustive one's crossings on
   small networks, but may miss the best order on large ones. A car with 150 controllers takes about
   3 seconds. It can take 20 seconds or more if many controllers each join dozens of buses.

@@ -34,10 +34,6 @@ pub fn Car.all_controllers(self) -> List<ControllerId> {
 
 pub fn Car.title(self, trim: TrimId) -> Text { "{@model}: {@trims[trim]}" }
 
-pub fn Car.names_of(self, ids: [ControllerId]) -> Text {
-  ids.map(id => @controllers[id].name).join(", ")
-}
-
 // Names are compared by this key. It leaves out case, invisible characters, and the kind and number
 // of spaces, since a reader of the sheet couldn't tell two things apart by those.
 pub fn name_key(name: Str) -> Text {

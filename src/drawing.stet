@@ -5,9 +5,9 @@ import ./geometry {
   Frame, Geometry, bus_name_size, caption_size, margin, name_line_height, name_size,
 }
 import ./pen { Font }
-import ./report
 import ./routes
 import ./sheet { Dot, Role, Sheet }
+import ./wording
 
 const bar_overhang = 36
 
@@ -108,11 +108,11 @@ fn Drawing.bus_caption(self, bus: BusId) -> Text {
 // The title is shown when the pointer rests on the controller.
 fn Drawing.controller(self, id: ControllerId) -> Html {
   route = @sheet.routes.to_controller[id] else []
-  name = @car.controllers[id].name
+  name = wording.name(@car, id)
   title = if route.is_empty() {
     "{name}: {@caption(id)}"
   } else {
-    "{report.describe(@car, route)} > {name}"
+    "{wording.route(@car, route)} > {name}"
   }
 
   "<g class='controller'>\n<title>{title}</title>\n{@tap(id)}{@box(id)}</g>\n"

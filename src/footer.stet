@@ -5,9 +5,9 @@ import ./drawing
 import ./geometry { Frame, margin }
 import ./lettering
 import ./pen { Font }
-import ./report
 import ./routes { Route }
 import ./sheet { Role, Sheet }
+import ./wording
 
 const font_size = 12
 const line_height = 17
@@ -98,10 +98,10 @@ fn unreachable_rows(car: Car, sheet: Sheet) -> List<Row> {
   subject = if sheet.roles[car.modem] == :absent {
     "This trim has no modem"
   } else {
-    "No route from {car.controllers[car.modem].name}"
+    "No route from {wording.name(car, car.modem)}"
   }
 
-  [Row { subject, color: pen.alarm, controllers: car.names_of(lost) }]
+  [Row { subject, color: pen.alarm, controllers: wording.list(car, lost) }]
 }
 
 // Controllers that get the update from the same bus have the same route, and share a row.
@@ -112,9 +112,9 @@ fn route_rows(car: Car, sheet: Sheet) -> List<Row> {
   }
 
   receivers.entry_list().sorted_by(entry => entry.key.size).map(entry => Row {
-    subject: report.describe(car, entry.key),
+    subject: wording.route(car, entry.key),
     color: pen.route_color(routes.gateways_on(entry.key).size),
-    controllers: car.names_of(entry.value),
+    controllers: wording.list(car, entry.value),
   })
 }
 
@@ -123,8 +123,8 @@ fn gateway_rows(car: Car, sheet: Sheet) -> List<Row> {
     .filter(id => sheet.roles[id] == :sole_gateway)
     .sorted_by(id => -sheet.dependents[id].cut_off.size)
     .map(id => Row {
-      subject: car.controllers[id].name,
+      subject: wording.name(car, id),
       color: drawing.look_of(:sole_gateway).outline,
-      controllers: car.names_of(sheet.dependents[id].cut_off),
+      controllers: wording.list(car, sheet.dependents[id].cut_off),
     })
 }

@@ -2,25 +2,22 @@
 import unicode
 import ./car { Car, TrimId }
 import ./gateways
-import ./routes { Hop }
-
-// Names each sender and, in brackets, each bus, as in "Modem > [Backbone] > Gateway > [Body CAN]".
-pub fn describe(car: Car, route: [Hop]) -> Text {
-  route.map(hop => "{car.controllers[hop.sender].name} > [{car.buses[hop.bus]}]").join(" > ")
-}
+import ./routes
+import ./wording
 
 pub fn write(car: Car, trim: TrimId) -> Text {
   found = routes.find(car, trim)
   var rows = List<List<Text>>()
-  for id, controller in car.controllers {
+  for id in car.all_controllers() {
     if not car.is_fitted(id, trim) { continue }
+    name = wording.name(car, id)
     rows.push(match found.to_controller[id] {
-      none => [controller.name, "unreachable"]
-      some(_) if id == car.modem => [controller.name, "modem"]
+      none => [name, "unreachable"]
+      some(_) if id == car.modem => [name, "modem"]
       some(route) => [
-        controller.name,
+        name,
         routes.gateways_on(route).size.with_noun("gateway", "gateways"),
-        describe(car, route),
+        wording.route(car, route),
       ]
     })
   }
@@ -28,8 +25,8 @@ pub fn write(car: Car, trim: TrimId) -> Text {
   var report = "{car.title(trim)}\n{unicode.format_table(rows, [])}"
   for gateway, dependents in gateways.dependents(car, trim, found) {
     if dependents.cut_off.is_empty() { continue }
-    names = car.names_of(dependents.cut_off)
-    report.add("{car.controllers[gateway].name} is the only way to {names}\n")
+    names = wording.list(car, dependents.cut_off)
+    report.add("{wording.name(car, gateway)} is the only way to {names}\n")
   }
 
   report
