@@ -388,3 +388,14 @@ test "titles aren't quoted, and each trim's columns line up" with scenarios {
 
     """)
 }
+
+test "Touring's tables keep each name on one line" with scenarios {
+  with_tool(() => {
+    footer = svg.groups(output_for(samples.kestrel(), "--trim Touring"), "footer")[0]
+    lines = svg.elements(footer, "text").map(line => line.text)
+    for (start, end) in [("Battery", "manager"), ("Door", "module"), ("[Light", "LIN]")] {
+      expect lines.any(line => line.contains("{start} {end}"))
+      expect lines.filter(line => line.ends_with(start) or line.starts_with(end)) == []
+    }
+  })
+}

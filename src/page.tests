@@ -173,3 +173,11 @@ test "every list and route on a sheet reads back into the names that it was made
     twins.check(svg.tooltip(group).cut(':').0, svg.tooltip(odd_groups[id]).cut(':').0, ">")
   }
 }
+
+test "a name that's too wide for its column is broken, but not before a comma" {
+  var car = samples.sketch("0 0")
+  car.controllers[1].name = "i".repeat(each(1..12)) + " , door".repeat(20)
+  lines = footer_text(sheets_of(car)[0]).split('|').list()
+  expect not lines.any(line => line.contains(car.controllers[1].name))
+  expect lines.filter(line => line.starts_with(",")) == []
+}
