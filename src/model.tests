@@ -76,9 +76,11 @@ pub fn Model.route(self, id: Size) -> List<Leg>? {
   @bus_route(try @car.controllers[id].buses.first_where(bus => @legs_to_bus[bus] == legs))
 }
 
-pub fn Model.words(self, route: [Leg]) -> Text {
-  route.flat_map(leg => [@name(leg.sender), "[{written(@car.buses[leg.bus])}]"]).join(" > ")
+pub fn Model.stops(self, route: [Leg]) -> List<Text> {
+  route.flat_map(leg => [@name(leg.sender), "[{written(@car.buses[leg.bus])}]"])
 }
+
+pub fn Model.words(self, route: [Leg]) -> Text { @stops(route).join(" > ") }
 
 // Those whose routes cross this gateway.
 pub fn Model.carried(self, gateway: Size) -> List<Size> {

@@ -3,7 +3,7 @@ import ./lettering
 import ./proofread
 import ./readback { Twins }
 import ./samples
-import ./svg { box_corners, captions, elements, groups }
+import ./svg { box_corners, captions, elements, groups, unwrapped }
 
 fn sheets_of(car: Car) -> List<Text> {
   svg.sheets(draw(car, samples.quick_layout(car), List.filled_by(car.trims.size, trim => trim)))
@@ -150,7 +150,7 @@ test "names are quoted in the tables and the tooltips, but not in the boxes or o
 }
 
 test "a sheet is right whatever marks and spaces are in its names" (seed: Int) {
-  car = samples.with_odd_names(samples.random_lineup(seed), seed)
+  car = samples.with_odd_names(samples.random_lineup(seed), seed, max_parts: each(4, 60))
   proofread.page(car, [0], draw(car, samples.quick_layout(car), [0]))
 }
 
@@ -162,10 +162,11 @@ test "every list and route on a sheet reads back into the names that it was made
   (plain_rows, odd_rows) = (svg.footer_rows(plain_sheet), svg.footer_rows(odd_sheet))
   expect odd_rows.size == plain_rows.size
   for at, row in plain_rows {
-    twins.check(row.names, odd_rows[at].names, ",")
-    if row.subject == "This trim has no modem" { continue }
+    twins.check(unwrapped(row.names), unwrapped(odd_rows[at].names), ",")
+    (subject, odd_subject) = (unwrapped(row.subject), unwrapped(odd_rows[at].subject))
+    if subject == "This trim has no modem" { continue }
     lead = "No route from "
-    twins.check(row.subject.trim_prefix(lead), odd_rows[at].subject.trim_prefix(lead), ">")
+    twins.check(subject.trim_prefix(lead), odd_subject.trim_prefix(lead), ">")
   }
 
   odd_groups = groups(odd_sheet, "controller")

@@ -1,10 +1,11 @@
 // Checks a finished sheet or report against the car that it shows, whatever the layout.
 import ./car { Car, TrimId }
+import ./lettering
 import ./marks
 import ./model { Leg, Model }
 import ./readback { as_seen }
 import ./routes
-import ./svg { arrow_buses, bus_at, captions, elements, groups, wires }
+import ./svg { Element, arrow_buses, bus_at, captions, elements, groups, wires }
 
 // Makes every check of the picture, on a page that should have these trims' sheets.
 pub fn page(car: Car, trims: [TrimId], source: Str) {
@@ -162,19 +163,22 @@ pub fn arrows(car: Car, trim: TrimId, sheet: Str) {
   }
 }
 
+// What a row of a table should say. The subject's parts have the separator between them.
+data Entry { table: Text, subject: List<Text>, separator: Text = " ", controllers: List<Size> }
+
 // The footer names who's unreachable, each route and who takes it, and each gateway that's the only
 // way to others, with those that matter most first.
-fn tables(model: Model, sheet: Str) {
+fn entries(model: Model) -> List<Entry> {
   modem = model.car.modem
-  var rows = List<svg.Row>()
+  var found = List<Entry>()
   if not model.unreachable().is_empty() {
-    subject = if model.has(modem) {
-      "No route from {model.name(modem)}"
+    subject: List<Text> = if model.has(modem) {
+      ["No route from", model.name(modem)]
     } else {
-      "This trim has no modem"
+      ["This trim has no modem"]
     }
 
-    rows.push(svg.Row { table: "Unreachable", subject, names: model.names(model.unreachable()) })
+    found.push(Entry { table: "Unreachable", subject, controllers: model.unreachable() })
   }
 
   var taken = List<List<Leg>>()
@@ -183,19 +187,60 @@ fn tables(model: Model, sheet: Str) {
   }
 
   for route in taken.sorted_by(route => route.size) {
-    names = model.names(model.fitted().filter(id => model.route(id) == route))
-    rows.push(svg.Row { table: "Routes", subject: model.words(route), names })
+    controllers = model.fitted().filter(id => model.route(id) == route)
+    found.push(Entry {
+      table: "Routes",
+      subject: model.stops(route),
+      separator: " > ",
+      controllers,
+    })
   }
 
   losses = model.fitted().map(gateway => (model.name(gateway), model.cut_off(gateway)))
-  for (subject, lost) in losses.sorted_by(loss => -loss.1.size) {
+  for (name, lost) in losses.sorted_by(loss => -loss.1.size) {
     if lost.is_empty() { continue }
-    rows.push(svg.Row { table: "Cut off if a gateway fails", subject, names: model.names(lost) })
+    found.push(Entry { table: "Cut off if a gateway fails", subject: [name], controllers: lost })
   }
 
-  expect svg.footer_rows(sheet)
-    == rows.map(row => svg.Row { ..row, subject: as_seen(row.subject), names: as_seen(row.names) })
+  found
 }
+
+fn tables(model: Model, sheet: Str) {
+  (rows, rules, expected) = (svg.footer_rows(sheet), svg.rules(sheet), entries(model))
+  expect rows.size == expected.size == rules.size
+  for at, entry in expected {
+    row = rows[at]
+    expect row.table == entry.table
+
+    // The two columns are equally wide.
+    width = rules[at].right() - row.names[0].at("x")
+    cell(row.subject, entry.subject, entry.separator, width)
+    cell(row.names, entry.controllers.map(id => model.name(id)), ", ", width)
+  }
+}
+
+// The lines have these names, and break only between them, or inside one that's too wide for the
+// column. No line is blank, or begins with a comma.
+fn cell(lines: [Element], names: [Text], separator: Str, width: Int) {
+  expect svg.unwrapped(lines) == as_seen(names.join(separator))
+  expect lines.map(line => as_seen(line.text)).all(seen => seen != "" and not seen.starts_with(","))
+
+  var line_ends = List<Int>()
+  for line in lines { line_ends.push((line_ends.last() else 0) + ink(line.text)) }
+
+  var start = 0
+  for name in names {
+    name_end = start + ink(name)
+    if lettering.width(name, 12) <= width {
+      expect not line_ends.any(end => start < end < name_end)
+    }
+
+    start = name_end + ink(separator)
+  }
+}
+
+// Counts what's visible, which is the same wherever the lines break.
+fn ink(text: Str) -> Int { as_seen(text).replace(" ", "").size }
 
 // What --routes prints for a trim, apart from the spaces that line up its columns.
 pub fn report(car: Car, trim: TrimId, text: Str) {

@@ -9,10 +9,12 @@ pub fn Element.at(self, name: Str) -> Int { @attributes[name].to_int() else pani
 pub fn Element.right(self) -> Int { @at("x") + @at("width") }
 pub fn Element.bottom(self) -> Int { @at("y") + @at("height") }
 
+const quotes = ascii_set(`"'`)
+
 pub fn elements(source: Str, tag: Str) -> List<Element> {
   source.split_text("<{tag} ").list()[1..].map(rest => {
     (inside, after) = rest.cut('>')
-    parts = inside.split('"').list()
+    parts = inside.split_in(quotes).list()
     var attributes = Map<Text, Text>()
     for i in 0..parts.size - 1 by 2 { attributes[parts[i].trim().trim_suffix("=")] = parts[i + 1] }
     Element { attributes, text: unescape((after else "").cut('<').0) }
@@ -106,8 +108,8 @@ pub fn arrow_buses(sheet: Str, group: Str, points_out: Bool) -> List<Text> {
   })
 }
 
-// A row of one of the footer's tables, with its wrapped lines put together again.
-pub data Row { table: Text, subject: Text, names: Text }
+// A row of one of the footer's tables, with the lines of each of its cells.
+pub data Row { table: Text, subject: List<Element>, names: List<Element> }
 
 pub fn footer_rows(sheet: Str) -> List<Row> {
   lines = elements(groups(sheet, "footer")[0], "text")
@@ -120,16 +122,24 @@ pub fn footer_rows(sheet: Str) -> List<Row> {
 
     above = heading else continue  // The key comes before the first table.
     is_subject = line.at("x") == above.at("x")
-    if is_subject and rows.last()?.names != "" {
+    if is_subject and rows.last()?.names.size != 0 {
       expect line.at("y") > max(last_y, above.at("y")) + line.at("font-size")
-      rows.push(Row { table: above.text, subject: "", names: "" })
+      rows.push(Row { table: above.text, subject: [], names: [] })
     }
 
     edit row = rows[rows.size - 1]
     edit cell = if is_subject { row.subject } else { row.names }
-    cell = as_seen("{cell} {line.text}")
+    cell.push(line)
     last_y = max(last_y, line.at("y"))
   }
 
   rows
+}
+
+// A cell's wrapped lines, put together again.
+pub fn unwrapped(cell: [Element]) -> Text { as_seen(cell.map(line => line.text).join(" ")) }
+
+// The hairlines above the tables' rows.
+pub fn rules(sheet: Str) -> List<Element> {
+  elements(groups(sheet, "footer")[0], "rect").filter(rect => rect.at("height") == 1)
 }
