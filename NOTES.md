@@ -41,6 +41,9 @@
 - A name counts as beginning with `"`, and so is quoted, even if spaces or invisible characters come
   first. Nobody can see those, so rule 9 would fail otherwise.
 - A tooltip that has no route, as in `"Door, left": UNREACHABLE`, quotes its name like any other.
+- A table's line breaks only between names, after the `,` or `>`. A name that's too wide for its
+  column breaks at its spaces, but never before a comma, and never inside a word, since that would
+  read as a space.
 - The layout is chosen once, with every trim's controllers in it, even under `--trim`. The same
   listing always gives the same picture, but a change to the listing may move any controller.
 - A network that has no loops, even with every trim's controllers in it, is drawn with no crossings.

@@ -112,7 +112,7 @@ fn Drawing.controller(self, id: ControllerId) -> Html {
   title = if route.is_empty() {
     "{name}: {@caption(id)}"
   } else {
-    "{wording.route(@car, route)} > {name}"
+    "{wording.route(@car, route).text()} > {name}"
   }
 
   "<g class='controller'>\n<title>{title}</title>\n{@tap(id)}{@box(id)}</g>\n"

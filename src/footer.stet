@@ -3,11 +3,10 @@ import markup
 import ./car { Car, ControllerId }
 import ./drawing
 import ./geometry { Frame, margin }
-import ./lettering
 import ./pen { Font }
 import ./routes { Route }
 import ./sheet { Role, Sheet }
-import ./wording
+import ./wording { Phrase }
 
 const font_size = 12
 const line_height = 17
@@ -64,7 +63,7 @@ fn Footer.add_key(edit self) {
 }
 
 // A row of a table, with a subject on the left and the controllers that it's about on the right.
-data Row { subject: Text, color: Text, controllers: Text }
+data Row { subject: Phrase, color: Text, controllers: Phrase }
 
 fn Footer.add_table(edit self, heading: Str, rows: [Row]) {
   if rows.is_empty() { return }
@@ -81,9 +80,9 @@ fn Footer.add_table(edit self, heading: Str, rows: [Row]) {
   }
 }
 
-// Returns how many lines the text took.
-fn Footer.add_lines(edit self, x: Int, width: Int, text: Str, color: Str) -> Int {
-  lines = lettering.wrap(text, font_size, width)
+// Returns how many lines the phrase took.
+fn Footer.add_lines(edit self, x: Int, width: Int, phrase: Phrase, color: Str) -> Int {
+  lines = phrase.lines(font_size, width)
   for index, line in lines {
     y = @bottom + (index + 1) * line_height
     @parts.push(pen.text(x, y, line, Font { size: font_size, color }))
@@ -95,13 +94,13 @@ fn Footer.add_lines(edit self, x: Int, width: Int, text: Str, color: Str) -> Int
 fn unreachable_rows(car: Car, sheet: Sheet) -> List<Row> {
   lost = car.all_controllers().filter(id => sheet.roles[id] == :unreachable)
   if lost.is_empty() { return [] }
-  subject = if sheet.roles[car.modem] == :absent {
-    "This trim has no modem"
+  items: List<Text> = if sheet.roles[car.modem] == :absent {
+    ["This trim has no modem"]
   } else {
-    "No route from {wording.name(car, car.modem)}"
+    ["No route from", wording.name(car, car.modem)]
   }
 
-  [Row { subject, color: pen.alarm, controllers: wording.list(car, lost) }]
+  [Row { subject: Phrase { items }, color: pen.alarm, controllers: wording.list(car, lost) }]
 }
 
 // Controllers that get the update from the same bus have the same route, and share a row.
@@ -123,7 +122,7 @@ fn gateway_rows(car: Car, sheet: Sheet) -> List<Row> {
     .filter(id => sheet.roles[id] == :sole_gateway)
     .sorted_by(id => -sheet.dependents[id].cut_off.size)
     .map(id => Row {
-      subject: wording.name(car, id),
+      subject: Phrase { items: [wording.name(car, id)] },
       color: drawing.look_of(:sole_gateway).outline,
       controllers: wording.list(car, sheet.dependents[id].cut_off),
     })

@@ -17,7 +17,7 @@ pub fn write(car: Car, trim: TrimId) -> Text {
       some(route) => [
         name,
         routes.gateways_on(route).size.with_noun("gateway", "gateways"),
-        wording.route(car, route),
+        wording.route(car, route).text(),
       ]
     })
   }
@@ -25,7 +25,7 @@ pub fn write(car: Car, trim: TrimId) -> Text {
   var report = "{car.title(trim)}\n{unicode.format_table(rows, [])}"
   for gateway, dependents in gateways.dependents(car, trim, found) {
     if dependents.cut_off.is_empty() { continue }
-    names = wording.list(car, dependents.cut_off)
+    names = wording.list(car, dependents.cut_off).text()
     report.add("{wording.name(car, gateway)} is the only way to {names}\n")
   }
 

@@ -1,6 +1,7 @@
 // Writes names, and lists and routes of them, so that a reader can tell where each name ends.
 import unicode
 import ./car { Car, ControllerId }
+import ./lettering
 import ./routes { Hop }
 
 const marks = ascii_set(",>[]")
@@ -18,14 +19,59 @@ fn written(name: Str) -> Text {
 
 pub fn name(car: Car, id: ControllerId) -> Text { written(car.controllers[id].name) }
 
-pub fn list(car: Car, ids: [ControllerId]) -> Text { ids.map(id => name(car, id)).join(", ") }
+// A list or a route. Each item but the last is followed by the separator and a space.
+pub data Phrase { items: List<Text>, separator: Text = "" }
+
+pub fn list(car: Car, ids: [ControllerId]) -> Phrase {
+  Phrase { items: ids.map(id => name(car, id)), separator: "," }
+}
 
 // Names each sender and, in brackets, each bus, as in "Modem > [Backbone] > Gateway > [Body CAN]".
-pub fn route(car: Car, hops: [Hop]) -> Text {
-  hops.map(hop => "{name(car, hop.sender)} > [{written(car.buses[hop.bus])}]").join(" > ")
+pub fn route(car: Car, hops: [Hop]) -> Phrase {
+  items = hops.flat_map(hop => [name(car, hop.sender), "[{written(car.buses[hop.bus])}]"])
+  Phrase { items, separator: " >" }
+}
+
+pub fn Phrase.text(self) -> Text { @items.join("{@separator} ") }
+
+// Breaks the text between items, and inside one only if it's too wide by itself. A separator stays
+// with the item before it, even if that takes it past the end of the line.
+pub fn Phrase.lines(self, font_size: Int, line_width: Int) -> List<Text> {
+  var lines = List<Text>()
+  for index, item in @items {
+    var pieces = if lettering.width(item, font_size) <= line_width { [item] } else { words(item) }
+    if index < @items.size - 1 { pieces[pieces.size - 1].add(@separator) }
+    for piece in pieces {
+      if edit lines.last() is some(line)
+          and lettering.width("{line} {piece}", font_size) <= line_width {
+        line.add(" {piece}")
+      } else {
+        lines.push(piece)
+      }
+    }
+  }
+
+  lines
+}
+
+// Splits an item at its spaces, but not so as to leave a word that's blank or begins with a comma.
+// A break anywhere else would be read as a space that the name doesn't have.
+fn words(item: Str) -> List<Text> {
+  var found = List<Text>()
+  for part in item.split(' ') {
+    if edit found.last() is some(word)
+        and (first_visible(word) is none or first_visible(part) is none | some(',')) {
+      word.add(" {part}")
+    } else {
+      found.push(part)
+    }
+  }
+
+  found
 }
 
 expect written(`15" display`) == `15" display`
 expect written(`Display, 15"`) == `"Display, 15"""`
 expect written(`"Eco" switch`) == `"""Eco"" switch"`
 expect written(` "Eco"`) == `" ""Eco"""`
+expect words(" a  b , c ") == [" a ", "b ,", "c "]
