@@ -182,3 +182,11 @@ test "a name that's too wide for its column is broken, but not before a comma" {
   expect not lines.any(line => line.contains(car.controllers[1].name))
   expect lines.filter(line => line.starts_with(",")) == []
 }
+
+test "with 40 controllers on the modem's bus, the tables keep to the left of the sheet" {
+  sheet = sheets_of(samples.sketch("0 ".repeat(41)))[0]
+  expect elements(sheet, "rect")[0].at("width") == 6174
+  [row] = svg.footer_rows(sheet) else panic("they all have the same route")
+  expect row.names.map(line => line.at("x") + lettering.width(line.text, 12)).max() is some(..=1400)
+  expect svg.rules(sheet)[0].right() <= 1400
+}
