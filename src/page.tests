@@ -1,5 +1,4 @@
 // These tests use a quick layout, which has more crossings than the one that the command draws.
-import ./lettering
 import ./proofread
 import ./readback { Twins }
 import ./samples
@@ -102,9 +101,7 @@ test "no text runs off its sheet" {
   sheet = sheets_of(each(samples.small(), samples.kestrel()))[1]
   paper = elements(sheet, "rect")[0]
   for line in elements(sheet, "text") {
-    size = lettering.width(line.text, line.at("font-size"))
-    right = line.at("x") + if line.attributes["text-anchor"] == "middle" { size / 2 } else { size }
-    expect 0 < line.at("y") < paper.at("height") and right < paper.at("width")
+    expect 0 < line.at("y") < paper.at("height") and line.text_end() < F64(paper.at("width"))
   }
 }
 
@@ -187,6 +184,6 @@ test "with 40 controllers on the modem's bus, the tables keep to the left of the
   sheet = sheets_of(samples.sketch("0 ".repeat(41)))[0]
   expect elements(sheet, "rect")[0].at("width") == 6174
   [row] = svg.footer_rows(sheet) else panic("they all have the same route")
-  expect row.names.map(line => line.at("x") + lettering.width(line.text, 12)).max() is some(..=1400)
+  expect row.names.all(line => line.text_end() <= 1400.0)
   expect svg.rules(sheet)[0].right() <= 1400
 }

@@ -208,9 +208,14 @@ fn entries(model: Model) -> List<Entry> {
 fn tables(model: Model, sheet: Str) {
   (rows, rules, expected) = (svg.footer_rows(sheet), svg.rules(sheet), entries(model))
   expect rows.size == expected.size == rules.size
+  limit = min(elements(sheet, "rect")[0].at("width"), 1400)
   for at, entry in expected {
     row = rows[at]
     expect row.table == entry.table
+
+    // The row keeps to the left of the sheet, and its columns are clear of each other.
+    expect rules[at].right() <= limit and row.names.all(line => line.text_end() <= F64(limit))
+    expect row.subject.all(line => line.text_end() + 12.0 <= F64(row.names[0].at("x")))
 
     // The two columns are equally wide.
     width = rules[at].right() - row.names[0].at("x")

@@ -108,6 +108,7 @@ const name_parts: List<Text> = [
   "Door",
   " left rear door module",
   "网关",
+  "车身网关".repeat(12),  // A word that's too wide for any column
 ]
 
 // The same car, with names that are full of the marks and spaces that lists and routes are written

@@ -1,4 +1,5 @@
 // Reads the finished SVG as a person would, by where its shapes are.
+import ./lettering
 import ./readback { as_seen }
 
 // An XML element, with the text that follows its opening tag.
@@ -8,6 +9,16 @@ pub fn Element.at(self, name: Str) -> Int { @attributes[name].to_int() else pani
 
 pub fn Element.right(self) -> Int { @at("x") + @at("width") }
 pub fn Element.bottom(self) -> Int { @at("y") + @at("height") }
+
+fn Element.font_size(self) -> F64 {
+  @attributes["font-size"].to_float() else panic("not a number")
+}
+
+// Estimates where a text ends.
+pub fn Element.text_end(self) -> F64 {
+  width = F64(lettering.width(@text, 100)) * @font_size() / 100.0
+  F64(@at("x")) + if @attributes["text-anchor"] == "middle" { width / 2.0 } else { width }
+}
 
 const quotes = ascii_set(`"'`)
 
@@ -123,7 +134,7 @@ pub fn footer_rows(sheet: Str) -> List<Row> {
     above = heading else continue  // The key comes before the first table.
     is_subject = line.at("x") == above.at("x")
     if is_subject and rows.last()?.names.size != 0 {
-      expect line.at("y") > max(last_y, above.at("y")) + line.at("font-size")
+      expect F64(line.at("y") - max(last_y, above.at("y"))) > line.font_size()
       rows.push(Row { table: above.text, subject: [], names: [] })
     }
 

@@ -48,6 +48,9 @@ def check_sheet(sheet, bus_count, wiring, fitted):
     dots = {(dot.get("cx"), dot.get("cy")) for dot in sheet.findall(f".//{SVG}circle")}
     assert len(dots) == sum(len(wiring[number]) for number in fitted)
 
+    footer = sheet.find(f"{SVG}g[@class='footer']")
+    assert all(int(part.get("x", 0)) + int(part.get("width", 0)) <= 1400 for part in footer)
+
     members = [{number for number in fitted if bus in wiring[number]} for bus in range(bus_count)]
     everyone = reached(wiring, members)
     for number, controller in enumerate(controllers_on(sheet)):
