@@ -43,7 +43,8 @@
 - A tooltip that has no route, as in `"Door, left": UNREACHABLE`, quotes its name like any other.
 - A table's line breaks only between names, after the `,` or `>`. A name that's too wide for its
   column breaks at its spaces, but never before a comma, and never inside a word, since that would
-  read as a space.
+  read as a space. A word that's still too wide is set in smaller type.
+- The tables keep to a sheet's leftmost 1,400 pixels, however wide its map is.
 - The layout is chosen once, with every trim's controllers in it, even under `--trim`. The same
   listing always gives the same picture, but a change to the listing may move any controller.
 - A network that has no loops, even with every trim's controllers in it, is drawn with no crossings.

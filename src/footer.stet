@@ -3,6 +3,7 @@ import markup
 import ./car { Car, ControllerId }
 import ./drawing
 import ./geometry { Frame, margin }
+import ./lettering
 import ./pen { Font }
 import ./routes { Route }
 import ./sheet { Role, Sheet }
@@ -12,6 +13,7 @@ const font_size = 12
 const line_height = 17
 const swatch_width = 28
 const key_entry_width = 168
+const max_width = 1400  // So both of a table's columns fit on one screen, however wide the map is.
 
 const role_labels: List<(Role, Text)> = [
   (:modem, "modem"),
@@ -22,10 +24,10 @@ const role_labels: List<(Role, Text)> = [
 ]
 
 // Grows down the page as things are added to it.
-pub type Footer { pub readonly parts: List<Html> = [], pub readonly bottom: Int, page_width: Int }
+pub type Footer { pub readonly parts: List<Html> = [], pub readonly bottom: Int, width: Int }
 
 pub fn Footer.new(car: Car, sheet: Sheet, top: Int, page_width: Int) -> Footer {
-  var footer = Footer { bottom: top, page_width }
+  var footer = Footer { bottom: top, width: min(page_width, max_width) }
   footer.add_key()
   footer.add_table("Unreachable", unreachable_rows(car, sheet))
   footer.add_table("Routes", route_rows(car, sheet))
@@ -71,9 +73,9 @@ fn Footer.add_table(edit self, heading: Str, rows: [Row]) {
   @parts.push(pen.text(margin, @bottom, heading, Font { size: 15, is_bold: true }))
   @bottom += 8
 
-  column_width = (@page_width - 3 * margin) / 2
+  column_width = (@width - 3 * margin) / 2
   for row in rows {
-    @parts.push(pen.rule(margin, @page_width - margin, @bottom))
+    @parts.push(pen.rule(margin, @width - margin, @bottom))
     subject = @add_lines(margin, column_width, row.subject, row.color)
     names = @add_lines(2 * margin + column_width, column_width, row.controllers, pen.ink)
     @bottom += max(subject, names) * line_height + 8
@@ -85,7 +87,11 @@ fn Footer.add_lines(edit self, x: Int, width: Int, phrase: Phrase, color: Str) -
   lines = phrase.lines(font_size, width)
   for index, line in lines {
     y = @bottom + (index + 1) * line_height
-    @parts.push(pen.text(x, y, line, Font { size: font_size, color }))
+
+    // A line may hang halfway across the gap after its column. One that can't be broken to fit in
+    // that is set smaller.
+    scale = min(F64(width + margin / 2) / F64(lettering.width(line, font_size)), 1.0)
+    @parts.push(pen.text(x, y, line, Font { size: font_size, color, scale }))
   }
 
   lines.size

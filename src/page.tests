@@ -187,3 +187,12 @@ test "with 40 controllers on the modem's bus, the tables keep to the left of the
   expect row.names.all(line => line.text_end() <= 1400.0)
   expect svg.rules(sheet)[0].right() <= 1400
 }
+
+test "just a word that's too wide for its column is set smaller" {
+  var car = samples.sketch("0 0 0")
+  car.controllers[1].name = "W".repeat(80)
+  proofread.page(car, [0], draw(car, samples.quick_layout(car), [0]))
+  expect svg.footer_rows(sheets_of(car)[0])[0].names
+      .map(line => line.attributes["font-size"] == "12")
+    == [false, true]
+}

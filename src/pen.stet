@@ -16,13 +16,19 @@ pub fn route_color(gateway_count: Size) -> Text {
   route_colors[min(gateway_count, route_colors.size - 1)]
 }
 
-pub data Font { size: Int, color: Str = ink, is_bold: Bool = false, is_centered: Bool = false }
+pub data Font {
+  size: Int,
+  color: Str = ink,
+  is_bold: Bool = false,
+  is_centered: Bool = false,
+  scale: F64 = 1.0,
+}
 
 pub fn text(x: Int, y: Int, words: Str, font: Font) -> Html {
   weight = if font.is_bold { "bold" } else { "normal" }
   anchor = if font.is_centered { "middle" } else { "start" }
   """
-    <text x="{x}" y="{y}" font-size="{font.size}" font-weight="{weight}" text-anchor="{anchor}" fill="{font.color}">{words}</text>
+    <text x="{x}" y="{y}" font-size="{F64(font.size) * font.scale}" font-weight="{weight}" text-anchor="{anchor}" fill="{font.color}">{words}</text>
 
     """
 }
