@@ -196,3 +196,11 @@ test "just a word that's too wide for its column is set smaller" {
       .map(line => line.attributes["font-size"] == "12")
     == [false, true]
 }
+
+test "the key's longest label stops well short of the next swatch" {
+  footer = groups(sheets_of(samples.small())[0], "footer")[0]
+  label = elements(footer, "text").first_where(line => line.text == "via 3 gateways or more")
+    else panic("it's in the key")
+  next = elements(footer, "line")[4]
+  expect F64(next.at("x1")) - label.text_end() >= 20.0
+}
