@@ -76,6 +76,16 @@ fn check_key(sheet: Str) {
   expect bars.map(bar => bar.attributes["stroke"]) == route_colors + [gray_bar]
   expect bars.map(bar => label_at(footer, bar.at("x2"), bar.at("y2")))
     == ["direct", "via 1 gateway", "via 2 gateways", "via 3 gateways or more", "on no route"]
+
+  // A label is at least twice as far from the next swatch, or the paper's edge, as from its own.
+  swatches = boxes.map(box => (box.at("x"), box.right(), box.at("y") + 8))
+    + bars.map(bar => (bar.at("x1"), bar.at("x2"), bar.at("y1")))
+  for at, label in elements(footer, "text")[..swatches.size] {
+    (_, right, y) = swatches[at]
+    next = swatches.filter(other => other.2 == y and other.0 > right).map(other => other.0).min()
+      else elements(sheet, "rect")[0].at("width")
+    expect F64(next) - label.text_end() >= F64(2 * (label.at("x") - right))
+  }
 }
 
 // The text that starts just right of this point.
