@@ -88,6 +88,7 @@ Only tested:
     against a plain model that shares no routing code with the program
   - that the tables' lines break only between names, unless a name is too wide for its column
   - that the tables' text keeps to its columns, and to the sheet's leftmost 1,400 pixels
+  - that each label in the key is clear of the next swatch
   - that no sheet covers another, and that `--trim` gives the same sheet as the whole page does
 - The text of `--routes`, and which of two equally short routes is taken, against the same model.
 - That each list and route, on a sheet or in `--routes`, reads back into its names. The tests draw

@@ -12,7 +12,7 @@ import ./wording { Phrase }
 const font_size = 12
 const line_height = 17
 const swatch_width = 28
-const key_entry_width = 168
+const key_gap = 28      // between a label and the next swatch
 const max_width = 1400  // So both of a table's columns fit on one screen, however wide the map is.
 
 const role_labels: List<(Role, Text)> = [
@@ -38,8 +38,9 @@ pub fn Footer.new(car: Car, sheet: Sheet, top: Int, page_width: Int) -> Footer {
 // Labels the swatch that starts at x, and moves x on to the next one.
 fn Footer.add_label(edit self, edit x: Int, label: Str) {
   font = Font { size: font_size, color: pen.soft_ink }
-  @parts.push(pen.text(x + swatch_width + 8, @bottom + 4, label, font))
-  x += key_entry_width
+  x += swatch_width + 8
+  @parts.push(pen.text(x, @bottom + 4, label, font))
+  x += lettering.width(label, font_size) + key_gap
 }
 
 fn Footer.add_key(edit self) {
