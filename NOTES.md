@@ -1,20 +1,7 @@
 # Notes
 
 ## Open questions about the spec
-- **What does it mean to depend on a gateway?** A route may cross a gateway that has a stand-in, or
-  one that has none. Both are marked, and the second more strongly.
-- **Can trims differ in more than which controllers they have?** Taken as no. A controller joins the
-  same buses in every trim that has it, and a model has one modem. A controller that's wired in two
-  ways has to be listed twice, under two names.
-- **Does a forwarding controller forward between all of its buses?** Taken as yes, in both
-  directions.
-- **Which comes first, short bars or few crossings?** Few crossings, since a crossing can be misread.
-- **Whose crossings count?** Those of one map with every trim's controllers in it. So a trim that
-  has no loops can still have crossings, if other trims add loops. The layout could count each
-  sheet's own crossings, which would make the search slower.
-- **May names be in Hebrew or Arabic?** They're accepted, and the map is right, but a viewer reverses
-  that part of a written route, as in `[Backbone] > [bus] < gateway`. Each name could be wrapped in
-  marks that fix its direction.
+None.
 
 ## Rules that must always hold
 1. A dot appears wherever a controller joins a bus, and nowhere else.
@@ -31,6 +18,12 @@
    lines break.
 
 ## Other rules
+- Both kinds of gateway that a route crosses are marked: one that has a stand-in, and more strongly,
+  one that has none.
+- Trims differ only in which controllers they have. A controller joins the same buses in every trim
+  that has it, and a model has one modem. A controller that's wired in two ways has to be listed
+  twice, under two names.
+- A gateway forwards between all of its buses, both ways.
 - The modem sends on all of its buses, whether or not it forwards, and isn't counted as a gateway.
 - In a trim that lacks the modem, every controller is unreachable.
 - Among equally short routes, a bus is fed by the gateway that's listed first, and a controller takes
@@ -38,6 +31,7 @@
 - Names match whatever their case, their invisible characters, the spaces at their ends, or the kind
   and number of spaces between their words. A name can't be blank or invisible, or contain control
   characters or marks that set the direction of text.
+- Names may be in Hebrew or Arabic, and are written with no marks to fix their direction.
 - A name counts as beginning with `"`, and so is quoted, even if spaces or invisible characters come
   first. Nobody can see those, so rule 9 would fail otherwise.
 - A tooltip that has no route, as in `"Door, left": UNREACHABLE`, quotes its name like any other.
@@ -47,6 +41,9 @@
 - The tables keep to a sheet's leftmost 1,400 pixels, however wide its map is.
 - The layout is chosen once, with every trim's controllers in it, even under `--trim`. The same
   listing always gives the same picture, but a change to the listing may move any controller.
+- Few crossings come before short bars, since a crossing can be misread. They're counted on one map
+  with every trim's controllers in it, so a trim that has no loops can still have crossings if other
+  trims add loops.
 - A network that has no loops, even with every trim's controllers in it, is drawn with no crossings.
 - On each sheet, a bar spans only the controllers that the trim has. A bus with none keeps its row.
 - A controller may join no bus. It's drawn in a row at the bottom.

@@ -53,6 +53,9 @@ In those tables, in tooltips and in `--routes`, a name is put in double quotes i
 `>`, `[` or `]`, or begins with `"`. Inside the quotes each `"` is doubled, and a bus's brackets go
 outside them, as in `Modem > ["CAN, rear"] > "Display, 15"""`.
 
+Names may be in Hebrew or Arabic. The map is right, but a viewer may reverse that part of a written
+route, as in `[Backbone] > [bus] < gateway`.
+
 ## What's proved, and what's tested
 
 Proved, for each trim of any network that has been read:
