@@ -37,16 +37,19 @@ pub fn Phrase.text(self) -> Text { @items.join("{@separator} ") }
 // Breaks the text between items, and inside one only if it's too wide by itself. A separator stays
 // with the item before it, even if that takes it past the end of the line.
 pub fn Phrase.lines(self, font_size: Int, line_width: Int) -> List<Text> {
-  var lines = List<Text>()
+  space = lettering.width(" ", font_size)
+  var lines = List<Text>(), used = 0
   for index, item in @items {
     var pieces = if lettering.width(item, font_size) <= line_width { [item] } else { words(item) }
     if index < @items.size - 1 { pieces[pieces.size - 1].add(@separator) }
     for piece in pieces {
-      if edit lines.last() is some(line)
-          and lettering.width("{line} {piece}", font_size) <= line_width {
+      width = lettering.width(piece, font_size)
+      if edit lines.last() is some(line) and used + space + width <= line_width {
         line.add(" {piece}")
+        used += space + width
       } else {
         lines.push(piece)
+        used = width
       }
     }
   }
@@ -60,7 +63,7 @@ fn words(item: Str) -> List<Text> {
   var found = List<Text>()
   for part in item.split(' ') {
     if edit found.last() is some(word)
-        and (first_visible(word) is none or first_visible(part) is none | some(',')) {
+        and (first_visible(part) is none | some(',') or first_visible(word) is none) {
       word.add(" {part}")
     } else {
       found.push(part)
