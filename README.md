@@ -67,7 +67,9 @@ Proved, for each trim of any network that has been read:
 - A controller of the trim is classed as unreachable exactly when no route leads to it.
 - A gateway's list of who would be cut off has just those that have a route, but none that avoids
   it, and has each once. It's classed as the only way exactly when there's at least one. The other
-  classes (gateway with a backup, spare gateway, modem, not fitted) are exact too.
+  classes (gateway with a backup, modem, not fitted) are exact too.
+- A gateway is classed as spare exactly when it has a route, no route crosses it, and at least two of
+  its buses each join another controller of the trim.
 - A sheet's list of dots has each connection of the trim's controllers, and nothing else. Each dot
   is marked as sending or receiving exactly when a route does that there.
 - The rectangle that a controller's box gets on its sheet depends on the listing alone, and not on
