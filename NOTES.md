@@ -16,6 +16,9 @@ None.
    its buses each join another controller that the trim has. The modem counts as a controller.
 9. A written list or route can be read back into just the names that it was made from, wherever its
    lines break.
+10. No gateway, nor the modem, starts its update until every update that passes through it is done.
+11. No bus carries more than its speed in any second, and each planned update sends exactly its
+    bytes.
 
 ## Other rules
 - Both kinds of gateway that a route crosses are marked: one that has a stand-in, and more strongly,
@@ -26,8 +29,10 @@ None.
 - A gateway forwards between all of its buses, both ways.
 - The modem sends on all of its buses, whether or not it forwards, and isn't counted as a gateway.
 - In a trim that lacks the modem, every controller is unreachable.
-- Among equally short routes, a bus is fed by the gateway that's listed first, and a controller takes
-  the update from the bus that it lists first.
+- Among equally short routes to a controller, or to a bus (counting that bus), the fastest wins. A
+  route is as fast as its slowest bus. If they still tie, or the listing has no speeds, a bus is fed
+  by the gateway that's listed first, and a controller takes the update from the bus that it lists
+  first.
 - Names match whatever their case, their invisible characters, the spaces at their ends, or the kind
   and number of spaces between their words. A name can't be blank or invisible, or contain control
   characters or marks that set the direction of text.
@@ -38,7 +43,7 @@ None.
 - A table's line breaks only between names, after the `,` or `>`. A name that's too wide for its
   column breaks at its spaces, but never before a comma, and never inside a word, since that would
   read as a space. A word that's still too wide is set in smaller type.
-- The tables keep to a sheet's leftmost 1,400 pixels, however wide its map is.
+- The tables and the timeline keep to a sheet's leftmost 1,400 pixels, however wide its map is.
 - The layout is chosen once, with every trim's controllers in it, even under `--trim`. The same
   listing always gives the same picture, but a change to the listing may move any controller.
 - Few crossings come before short bars, since a crossing can be misread. They're counted on one map
@@ -47,6 +52,13 @@ None.
 - A network that has no loops, even with every trim's controllers in it, is drawn with no crossings.
 - On each sheet, a bar spans only the controllers that the trim has. A bus with none keeps its row.
 - A controller may join no bus. It's drawn in a row at the bottom.
-- `--out` refuses to replace any listing, whether or not it's the one that was read. That's a JSON
-  file with `controllers` at its top, even if it has mistakes or comments. It also refuses a file
-  that it isn't allowed to read, and leaves an old file as it was if the run fails.
+- `--out` refuses to replace any listing or campaign, whether or not it's one that was read. That's a
+  JSON file with `controllers` or `updates` at its top, even if it has mistakes or comments. It also
+  refuses a file that it isn't allowed to read, and leaves an old file as it was if the run fails.
+- Speeds, bytes and restarts are written as plain digits, so `1000.0` and `1e3` are refused.
+- A campaign that isn't JSON is a mistake, and exits with 1, as such a listing does.
+- The modem's own update uses no bus, so its size makes no difference to the plan.
+- A timeline's bar shows sending from an update's start until it's sent, including any pause.
+- Each part of a bar is at least 3 pixels wide, even the modem's sending, which takes no time. So the
+  briefest are wider than scale. An update with no restart has no restarting part.
+- The timeline quotes and breaks its names, and its unreachable list, as the tables do.
