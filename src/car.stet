@@ -6,6 +6,9 @@ pub type BusId = Size
 pub type ControllerId = Size
 pub type TrimId = Size
 
+pub const max_speed = 1_000_000_000_000
+pub type Speed = Int where 1 <= it <= max_speed  // in bytes a second
+
 pub data Controller { name: Text, buses: List<BusId>, forwards: Bool, trims: List<TrimId> }
 
 pub data Car {
@@ -14,8 +17,10 @@ pub data Car {
   buses: List<Text>,
   controllers: List<Controller>,
   modem: ControllerId,
+  speeds: List<Speed>? = none,  // for each bus
 }
   where modem < controllers.size,
+    if speeds is some(listed) { listed.size == buses.size },
     every controller in controllers {
       every bus in controller.buses { bus < buses.size }
     }

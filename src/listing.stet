@@ -1,6 +1,6 @@
 // Reads the JSON file in which the update group lists a model's buses and controllers.
 import json { Json }
-import ./car { Car, Controller, name_key }
+import ./car { Car, Controller, Speed, name_key }
 
 type Name = Text
   where not name_key(it).is_empty(), "can't be blank",
@@ -13,6 +13,7 @@ data Listing is Json {
   modem: Name,
   trims: TrimNames = ["Standard"],
   buses: List<Name>,
+  speeds: Map<Name, Speed>? = none,
   controllers: List<ListedController>,
 }
 
@@ -59,8 +60,24 @@ fn Names.find_each(self, names: [Name], user: Str) -> List<Size> {
   found.keys()
 }
 
+// Puts the speeds in the order of the buses.
+fn speeds_of(listing: Listing, buses: Names) -> List<Speed>? {
+  listed = try listing.speeds
+  named = buses.find_each(listed.keys(), "\"speeds\"")
+  var speeds = List<Speed?>.filled(listing.buses.size, none)
+  for at, speed in listed.values() { speeds[named[at]] = speed }
+
+  List<Speed>.filled_by(speeds.size, bus => {
+    speeds[bus] else fail Mistake { message: "\"speeds\" lacks the bus \"{listing.buses[bus]}\"" }
+  })
+}
+
 pub fn parse(source: [u8]) -> Car {
-  listing = json.decode_strict<Listing>(source) catch e { fail Mistake { message: "{e}" } }
+  listing = json.decode_strict<Listing>(source) catch e {
+    // The error's own text doesn't say which bus a bad speed is for.
+    fail Mistake { message: if e.path.starts_with("speeds.") { e.public_message() } else { "{e}" } }
+  }
+
   trims = Names("trim", listing.trims)
   buses = Names("bus", listing.buses)
   controllers = Names("controller", listing.controllers.map(listed => listed.name))
@@ -76,6 +93,7 @@ pub fn parse(source: [u8]) -> Car {
       trims: trims.find_each(listed.trims else listing.trims, "\"{listed.name}\""),
     }),
     modem: controllers.find(listing.modem, "\"modem\""),
+    speeds: speeds_of(listing, buses),
   }
 }
 

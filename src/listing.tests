@@ -77,3 +77,30 @@ test "damaged input is read or refused, and never panics" (position: u16, new_by
     return
   }
 }
+
+fn with_speeds(speeds: Str) -> Text { `"speeds": {` + speeds + `}, "modem":` }
+fn mistake_in_speeds(speeds: Str) -> Text { mistake_with(`"modem":`, with_speeds(speeds)) }
+
+test "speeds are optional, and may name the buses in any order and any case" {
+  expect parse(small).speeds is none
+  speeds = with_speeds(`"door  lin": 1, "Backbone": 1000000000000, "Body CAN": 50`)
+  expect parse(small.replace(`"modem":`, speeds)).speeds == some([1_000_000_000_000, 50, 1])
+}
+
+test "speeds have to name every bus once" {
+  expect mistake_in_speeds("") == `"speeds" lacks the bus "Backbone"`
+  expect mistake_in_speeds(`"Backbone": 1, "Door LIN": 1`) == `"speeds" lacks the bus "Body CAN"`
+  expect mistake_in_speeds(`"Roof": 1`) == `"speeds" names the bus "Roof", which isn't listed`
+  expect mistake_in_speeds(`"Backbone": 1, "backbone": 1`)
+    == `"speeds" names the bus "backbone" twice`
+  expect mistake_in_speeds(`"Backbone": 1, "Backbone": 1`) == `"speeds.Backbone": appears twice`
+}
+
+test "a speed is a whole number from 1 to a trillion" {
+  expect mistake_in_speeds(`"Body CAN": ` + each("0", "-1", "1000000000001"))
+    == `"speeds.Body CAN": must be 1 to 1000000000000`
+  expect mistake_in_speeds(`"Backbone": ` + each("1.5", `"5"`))
+    == `"speeds.Backbone": must be a whole number`
+  expect mistake_in_speeds(`"Backbone": ` + each("1e3", "1000.0", "null", "99999999999999999999"))
+    .starts_with(`"speeds.Backbone": `)
+}
