@@ -33,6 +33,11 @@ pub fn Car.is_fitted(self, controller: ControllerId, trim: TrimId) -> Bool {
   @controllers[controller].trims.has(trim)
 }
 
+// In a listing that has no speeds, all buses count as equally fast.
+pub fn Car.speed(self, bus: BusId) -> Speed {
+  if @speeds is some(speeds) { speeds[bus] } else { max_speed }
+}
+
 pub fn Car.all_controllers(self) -> List<ControllerId> {
   List.filled_by(@controllers.size, id => id)
 }

@@ -399,3 +399,30 @@ test "Touring's tables keep each name on one line" with scenarios {
     }
   })
 }
+
+test "among equally short routes, the fastest wins" with scenarios {
+  source = """
+    \{"model": "Wren", "modem": "Modem",
+     "buses": ["Backbone", "Service CAN", "Body CAN", "Door LIN", "Sensor link"],
+     "speeds": \{"Backbone": 1000, "Service CAN": 50, "Body CAN": 100, "Door LIN": 10, "Sensor link": 1000},
+     "controllers": [
+      \{"name": "Modem", "buses": ["Service CAN", "Backbone"]},
+      \{"name": "Old gateway", "buses": ["Service CAN", "Body CAN", "Door LIN"], "forwards": true},
+      \{"name": "New gateway", "buses": ["Backbone", "Body CAN", "Door LIN", "Sensor link"], "forwards": true},
+      \{"name": "Display", "buses": ["Service CAN", "Backbone"]},
+      \{"name": "Lights", "buses": ["Body CAN"]},
+      \{"name": "Mirror", "buses": ["Door LIN"]},
+      \{"name": "Airbags", "buses": ["Sensor link", "Service CAN"]}]}
+    """
+  check_routes(source, """
+    Wren: Standard
+    Modem        modem
+    Old gateway  0 gateways  Modem > [Service CAN]
+    New gateway  0 gateways  Modem > [Backbone]
+    Display      0 gateways  Modem > [Backbone]
+    Lights       1 gateway   Modem > [Backbone] > New gateway > [Body CAN]
+    Mirror       1 gateway   Modem > [Service CAN] > Old gateway > [Door LIN]
+    Airbags      0 gateways  Modem > [Service CAN]
+
+    """)
+}

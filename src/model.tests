@@ -61,19 +61,31 @@ pub fn Model.unreachable(self) -> List<Size> {
   @fitted().filter(id => @legs_to_controller[id] is none)
 }
 
-// In a tie, a bus is fed by the gateway that's listed first.
-pub fn Model.bus_route(self, bus: Size) -> List<Leg>? {
-  legs = try @legs_to_bus[bus]
-  sender = try @members(bus).first_where(id => @sends(id) and @legs_to_controller[id] == legs - 1)
-  before = try @route(sender)
-  before + [Leg { sender, bus }]
+pub fn Model.bus_speed(self, bus: Size) -> Int { (@car.speeds else return 1)[bus] }
+
+// The speed of the slowest bus. The modem's own route has none.
+pub fn Model.speed(self, route: [Leg]) -> Int? { route.map(leg => @bus_speed(leg.bus)).min() }
+
+fn Model.first_fastest(self, routes: [List<Leg>]) -> List<Leg>? {
+  best = routes.filter_map(route => @speed(route)).max()
+  routes.first_where(route => @speed(route) == best)
 }
 
-// In a tie, a controller takes the update from the bus that it lists first.
+// If the fastest of the shortest routes tie, a bus is fed by the gateway that's listed first.
+pub fn Model.bus_route(self, bus: Size) -> List<Leg>? {
+  legs = try @legs_to_bus[bus]
+  senders = @members(bus).filter(id => @sends(id) and @legs_to_controller[id] == legs - 1)
+  @first_fastest(
+    senders.filter_map(sender => @route(sender).map(before => before + [Leg { sender, bus }]))
+  )
+}
+
+// If they tie for a controller, it takes the update from the bus that it lists first.
 pub fn Model.route(self, id: Size) -> List<Leg>? {
   legs = try @legs_to_controller[id]
   if legs == 0 { return some([]) }
-  @bus_route(try @car.controllers[id].buses.first_where(bus => @legs_to_bus[bus] == legs))
+  buses = @car.controllers[id].buses.filter(bus => @legs_to_bus[bus] == legs)
+  @first_fastest(buses.filter_map(bus => @bus_route(bus)))
 }
 
 pub fn Model.stops(self, route: [Leg]) -> List<Text> {

@@ -13,6 +13,13 @@ test "so does the report of a car with marks and spaces in its names" (seed: Int
   proofread.report(car, 0, write(car, 0))
 }
 
+test "with speeds, each route is the fastest of the shortest" (seed: Int) {
+  for plain in [samples.random_car(seed), samples.random_lineup(seed)] {
+    car = samples.with_speeds(plain, seed)
+    for trim in 0..car.trims.size { proofread.report(car, trim, write(car, trim)) }
+  }
+}
+
 test "every list and route in it reads back into the names that it was made from" (seed: Int) {
   plain = samples.random_lineup(seed)
   twins = Twins { plain, odd: samples.with_odd_names(plain, seed) }

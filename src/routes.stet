@@ -1,7 +1,7 @@
 // Finds the route that an update takes from the modem to each controller.
 part route_proofs
 
-import ./car { BusId, Car, ControllerId, TrimId }
+import ./car { BusId, Car, ControllerId, Speed, TrimId, max_speed }
 
 // One leg of a route, on which the sender puts the update on the bus.
 pub data Hop { sender: ControllerId, bus: BusId }
@@ -14,6 +14,13 @@ pub data Routes { to_controller: List<Route?>, to_bus: List<Route?> }
 
 pub fn gateways_on(route: [Hop]) -> List<ControllerId> {
   if route.is_empty() { [] } else { route[1..].map(hop => hop.sender) }
+}
+
+// A route is as fast as its slowest bus.
+pub fn speed(car: Car, route: [Hop]) -> Speed {
+  var slowest: Speed = max_speed
+  for hop in route { slowest = min(slowest, car.speed(hop.bus)) }
+  slowest
 }
 
 pub fn can_send(car: Car, controller: ControllerId) -> Bool {
@@ -84,7 +91,8 @@ pub spec fn form_tree(found: Routes) -> Bool {
   }
 }
 
-// The update spreads in rounds of one hop each, so the first route to arrive is a shortest one.
+// The update spreads in rounds of one hop each, so the first route to arrive is a shortest one. Of
+// those that arrive in the same round, the fastest is kept.
 pub fn find(car: Car, trim: TrimId) -> Routes {
   claim are_shortest(car, trim, result.to_controller)
 
@@ -143,7 +151,8 @@ pub fn find(car: Car, trim: TrimId) -> Routes {
   Routes { to_controller, to_bus }
 }
 
-// Each controller that just got the update, and can send it, puts it on its buses that lack it.
+// Each controller that just got the update, and can send it, puts it on its buses that lack it. It
+// also takes over a bus that was fed more slowly in this round.
 fn send(car: Car, trim: TrimId, round: Int, to_controller: [Route?], edit to_bus: [Route?]) {
   proved require to_controller.size == car.controllers.size and to_bus.size == car.buses.size
   proved require is_within(to_controller[car.modem], 0)
@@ -159,13 +168,37 @@ fn send(car: Car, trim: TrimId, round: Int, to_controller: [Route?], edit to_bus
   for sender in 0..car.controllers.size {
     route = to_controller[sender] else continue
     if route.size != round or not can_send(car, sender) { continue }
+    route_speed = speed(car, route)
     for at, bus in car.controllers[sender].buses {
       invariant every done in 0..sender { has_filled(car, to_controller, to_bus, round, done) }
       invariant every i in 0..at { to_bus[car.controllers[sender].buses[i]] is not none }
 
-      if to_bus[bus] is none { to_bus[bus] = route + [Hop { sender, bus }] }
+      if is_beaten(car, to_bus[bus], round + 1, min(route_speed, car.speed(bus))) {
+        to_bus[bus] = route + [Hop { sender, bus }]
+      }
     }
   }
+}
+
+// Whether a bus's route so far, if it has one, gives way to one with this many hops and this speed.
+fn is_beaten(car: Car, found: Route?, hops: Int, offered: Speed) -> Bool {
+  route = found else return true
+  route.size == hops and speed(car, route) < offered
+}
+
+// Of these buses, the one that has the fastest route so far, or the first such in a tie.
+fn fastest_bus(car: Car, to_bus: [Route?], buses: [BusId]) -> BusId? {
+  var fastest: BusId? = none, best_speed = 0
+  for bus in buses {
+    route = to_bus[bus] else continue
+    route_speed = speed(car, route)
+    if route_speed > best_speed {
+      fastest = bus
+      best_speed = route_speed
+    }
+  }
+
+  fastest
 }
 
 // Each controller that lacks the update takes it from a bus that has it. Returns whether any did.
@@ -181,7 +214,7 @@ fn receive(car: Car, trim: TrimId, to_bus: [Route?], edit to_controller: [Route?
   var has_spread = false
   for receiver in 0..car.controllers.size {
     if to_controller[receiver] is not none or not car.is_fitted(receiver, trim) { continue }
-    bus = car.controllers[receiver].buses.first_where(bus => to_bus[bus] is not none) else continue
+    bus = fastest_bus(car, to_bus, car.controllers[receiver].buses) else continue
     to_controller[receiver] = to_bus[bus]
     has_spread = true
   }

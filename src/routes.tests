@@ -1,8 +1,9 @@
 import ./samples
 
 // The gateways on the route to each controller.
-fn gateways_in(words: Str) -> List<List<Size>?> {
-  find(samples.sketch(words), 0).to_controller.map(found => found.map(route => gateways_on(route)))
+fn gateways_in(words: Str, speeds: List<Speed>? = none) -> List<List<Size>?> {
+  car = Car { ..samples.sketch(words), speeds }
+  find(car, 0).to_controller.map(found => found.map(route => gateways_on(route)))
 }
 
 test "a route lists each sender and each bus" {
@@ -28,6 +29,20 @@ test "a short way wins over one that's listed first" {
 
 test "in a tie, a bus is fed by the gateway that's listed first" {
   expect gateways_in("0 01* 01* 1")[3] == some([1])
+}
+
+test "with speeds, it's fed by the fastest route, and a controller takes its fastest bus" {
+  expect gateways_in("01 02* 12* 2", speeds: some([5, 9, 9]))[3] == some([2])
+  expect gateways_in("0 01* 02* 12", speeds: some([9, 5, 6]))[3] == some([2])
+}
+
+test "routes that are held to the same speed by one bus still tie" {
+  expect gateways_in("01 02* 12* 2", speeds: some([5, 9, 5]))[3] == some([1])
+  expect gateways_in("0 01* 02* 12", speeds: some([5, 6, 9]))[3] == some([1])
+}
+
+test "a short route wins over a faster one" {
+  expect gateways_in("01 12* 20", speeds: some([1, 9, 9]))[2] == some([])
 }
 
 // A slow model: tries every chain of distinct controllers from the modem, in which each shares a

@@ -1,7 +1,7 @@
 // Cars for the other modules' tests.
 import json { Json }
 import random
-import ./car { Car, Controller }
+import ./car { Car, Controller, Speed }
 import ./layout { Layout }
 import ./listing
 import ./packing
@@ -90,6 +90,14 @@ pub fn random_lineup(seed: Int, max_buses: Int = 8, max_extras: Int = 9) -> Car 
   }
 }
 
+const few_speeds: List<Speed> = [1, 2, 3, 7, 7, 10, 25]
+
+// The same car, with speeds that are small and often tie.
+pub fn with_speeds(car: Car, seed: Int) -> Car {
+  var rng = random.new(seed)
+  Car { ..car, speeds: car.buses.map(_ => few_speeds[rng.below(few_speeds.size)]) }
+}
+
 const name_parts: List<Text> = [
   ",",
   ", ",
@@ -162,6 +170,7 @@ data Listing is Json {
   modem: Text,
   trims: List<Text>,
   buses: List<Text>,
+  speeds: Map<Text, Speed>?,
   controllers: List<Listed>,
 }
 
@@ -174,6 +183,9 @@ pub fn listing_of(car: Car) -> Text {
     modem: car.controllers[car.modem].name,
     trims: car.trims,
     buses: car.buses,
+    speeds: car.speeds.map(
+      speeds => Map.of_pairs(List.filled_by(speeds.size, bus => (car.buses[bus], speeds[bus])))
+    ),
     controllers: car.controllers.map(controller => Listed {
       name: controller.name,
       buses: controller.buses.map(bus => car.buses[bus]),
