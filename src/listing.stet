@@ -2,7 +2,7 @@
 import json { Json }
 import ./car { Car, Controller, Speed, name_key }
 
-type Name = Text
+pub type Name = Text
   where not name_key(it).is_empty(), "can't be blank",
     not it.chars.any(char => char.is_unsafe_to_print()), "can't contain control characters"
 
@@ -27,9 +27,9 @@ data ListedController is Json {
 pub data Mistake { message: Text }
 
 // The names of one kind of thing, with the position of each.
-type Names { kind: Text, positions: Map<Text, Size> }
+pub type Names { kind: Text, positions: Map<Text, Size> }
 
-fn Names.new(kind: Str, names: [Name]) -> Names {
+pub fn Names.new(kind: Str, names: [Name]) -> Names {
   var positions = Map<Text, Size>()
   for position, name in names {
     key = name_key(name)
@@ -49,7 +49,7 @@ fn Names.find(self, name: Str, user: Str) -> Size {
     else fail Mistake { message: "{user} names the {@kind} \"{name}\", which isn't listed" }
 }
 
-fn Names.find_each(self, names: [Name], user: Str) -> List<Size> {
+pub fn Names.find_each(self, names: [Name], user: Str) -> List<Size> {
   var found = Set<Size>()
   for name in names {
     if not found.add(@find(name, user)) {

@@ -1,0 +1,35 @@
+// Reads the JSON file in which the update group lists the updates of a campaign.
+import json { Json }
+import ./car { Car, ControllerId }
+import ./listing { Mistake, Name, Names }
+
+const max_amount = 1_000_000_000_000
+
+pub type ByteCount = Int where 1 <= it <= max_amount
+pub type Restart = Int where 0 <= it <= max_amount  // in seconds
+
+pub data Update { controller: ControllerId, bytes: ByteCount, restart: Restart }
+
+type ListedUpdates = List<ListedUpdate> where it.size > 0, "needs at least one update"
+
+data Campaign is Json { updates: ListedUpdates }
+data ListedUpdate is Json { controller: Name, bytes: ByteCount, restart: Restart = 0 }
+
+pub fn parse(car: Car, source: [u8]) -> List<Update> {
+  if car.speeds is none {
+    fail Mistake { message: "the listing has no \"speeds\", which a campaign needs" }
+  }
+
+  campaign = json.decode_strict<Campaign>(source) catch e {
+    fail Mistake { message: "in the campaign: {e.public_message()}" }
+  }
+
+  listed = campaign.updates
+  ids = Names("controller", car.controllers.map(controller => controller.name))
+    .find_each(listed.map(update => update.controller), "the campaign")
+  List.filled_by(listed.size, at => Update {
+    controller: ids[at],
+    bytes: listed[at].bytes,
+    restart: listed[at].restart,
+  })
+}

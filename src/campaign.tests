@@ -1,0 +1,57 @@
+import ./samples
+
+const spring: Str = `{"updates": [{"controller": "Gateway", "bytes": 25, "restart": 30}, {"controller": "Lights", "bytes": 60}]}`
+
+// Reads that campaign with one piece of it replaced.
+fn parse_with(piece: Str, replacement: Str) -> List<Update> {
+  expect spring.contains(piece)
+  parse(samples.with_speeds(samples.small(), 0), spring.replace(piece, replacement))
+}
+
+fn mistake_with(piece: Str, replacement: Str) -> Text {
+  _ = parse_with(piece, replacement) catch mistake { return mistake.message }
+  "no mistake"
+}
+
+test "updates keep their order, names match as in a listing, and a restart may be left out" {
+  expect parse_with("Lights", each("Lights", " LIGHTS\u{200b}")) == [
+    Update { controller: 2, bytes: 25, restart: 30 },
+    Update { controller: 3, bytes: 60, restart: 0 },
+  ]
+}
+
+test "numbers may be at either end of their ranges" {
+  bytes = each(1, 1_000_000_000_000)
+  restart = each(0, 1_000_000_000_000)
+  expect parse_with("25", "{bytes}")[0].bytes == bytes
+  expect parse_with("30", "{restart}")[0].restart == restart
+}
+
+test "any other number is refused" {
+  expect mistake_with("60", each("0", "1000000000001"))
+    == `in the campaign: "updates[1].bytes": must be 1 to 1000000000000`
+  expect mistake_with("30", each("-1", "1000000000001"))
+    == `in the campaign: "updates[0].restart": must be 0 to 1000000000000`
+  expect mistake_with("60", each("1.5", `"60"`))
+    == `in the campaign: "updates[1].bytes": must be a whole number`
+}
+
+test "an unknown or repeated controller is refused" {
+  expect mistake_with("Lights", "Horn")
+    == `the campaign names the controller "Horn", which isn't listed`
+  expect mistake_with("Lights", "gateway") == `the campaign names the controller "gateway" twice`
+}
+
+test "an unknown field is named, even if it's nothing like a known one" {
+  expect mistake_with("restart", "color").starts_with(`in the campaign: "updates[0].color": `)
+  expect mistake_with(`"updates"`, `"year": 1, "updates"`).starts_with(`in the campaign: "year": `)
+}
+
+test "a campaign needs an update, and a listing that has speeds" {
+  expect mistake_with(spring, `{"updates": []}`)
+    == `in the campaign: "updates": needs at least one update`
+  expect mistake_with(spring, `{}`) == `in the campaign: "updates": is needed`
+  expect parse(samples.small(), spring) fails Mistake {
+    message: `the listing has no "speeds", which a campaign needs`,
+  }
+}
