@@ -1,6 +1,7 @@
 // Cars for the other modules' tests.
 import json { Json }
 import random
+import ./campaign { Update }
 import ./car { Car, Controller, Speed }
 import ./layout { Layout }
 import ./listing
@@ -96,6 +97,18 @@ const few_speeds: List<Speed> = [1, 2, 3, 7, 7, 10, 25]
 pub fn with_speeds(car: Car, seed: Int) -> Car {
   var rng = random.new(seed)
   Car { ..car, speeds: car.buses.map(_ => few_speeds[rng.below(few_speeds.size)]) }
+}
+
+// Updates for some of the car's controllers, small enough to follow a second at a time.
+pub fn random_campaign(car: Car, seed: Int) -> List<Update> {
+  var rng = random.new(seed), ids = car.all_controllers()
+  rng.shuffle(edit ids)
+  if rng.chance(0.5) { ids.truncate(rng.between(1, ids.size)) }
+  ids.map(controller => Update {
+    controller,
+    bytes: rng.between(1, [5, 30, 100][rng.below(3)]),
+    restart: if rng.chance(0.4) { 0 } else { rng.between(1, 15) },
+  })
 }
 
 const name_parts: List<Text> = [

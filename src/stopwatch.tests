@@ -1,0 +1,74 @@
+// A slow, plain model of a campaign, which follows it a second at a time. It's written from the
+// rules in README.md, and must share no code with what it checks.
+import ./campaign { Update }
+import ./model { Leg, Model }
+
+pub data Timed { controller: Size, start: Int, sent: Int, done: Int }
+
+data Transfer { update: Update, route: List<Leg>, left: Int, start: Int? = none, sent: Int? = none }
+
+// Returns the updates that are carried out, by start and then in campaign order.
+pub fn time(model: Model, updates: [Update]) -> List<Timed> {
+  var transfers = updates.filter_map(update => {
+    some(Transfer { update, route: try model.route(update.controller), left: update.bytes })
+  })
+
+  var second = 0
+  while transfers.any(transfer => transfer.sent is none) {
+    pass_second(model, edit transfers, second)
+    second += 1
+  }
+
+  timed = transfers.map(transfer => {
+    (some(start), some(sent)) = (transfer.start, transfer.sent) else panic("it was sent")
+    update = transfer.update
+    Timed { controller: update.controller, start, sent, done: sent + update.restart }
+  })
+
+  timed.sorted_by(row => row.start)
+}
+
+fn is_ready(model: Model, transfers: [Transfer], id: Size, second: Int) -> Bool {
+  transfers.all(other => {
+    is_awaited = if id == model.car.modem {
+      other.update.controller != id
+    } else {
+      other.route.any(leg => leg.sender == id)
+    }
+
+    not is_awaited or (other.sent is some(sent) and sent + other.update.restart <= second)
+  })
+}
+
+fn pass_second(model: Model, edit transfers: [Transfer], second: Int) {
+  turns = List<Size>
+    .filled_by(transfers.size, at => at)
+    .filter(at => transfers[at].sent is none)
+    .filter(at => is_ready(model, transfers, transfers[at].update.controller, second))
+    .sorted_by(at => (model.speed(transfers[at].route) else 0, at))
+  var carried = List.filled(model.car.buses.size, 0)
+  for at in turns {
+    edit transfer = transfers[at]
+    if transfer.update.controller == model.car.modem {
+      transfer.start = second
+      transfer.sent = second
+      continue
+    }
+
+    // It sends a byte at a time, for as long as all of its buses have room.
+    while transfer.left > 0
+        and transfer.route.all(leg => carried[leg.bus] < model.bus_speed(leg.bus)) {
+      for leg in transfer.route { carried[leg.bus] += 1 }
+      transfer.left -= 1
+      transfer.start = transfer.start else second
+    }
+
+    if transfer.left == 0 { transfer.sent = second + 1 }
+  }
+}
+
+pub fn unreachable(model: Model, updates: [Update]) -> List<Size> {
+  updates.map(update => update.controller).filter(id => model.unreachable().has(id))
+}
+
+pub fn total(timed: [Timed]) -> Int { timed.max_by(row => row.done)?.done else 0 }
