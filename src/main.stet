@@ -1,10 +1,12 @@
 import cli
 import io
 import system
+import ./campaign { Update }
 import ./car { Car, TrimId, name_key }
 import ./drawing
 import ./listing
 import ./page
+import ./plan { Plan }
 import ./report
 import ./search
 
@@ -13,11 +15,21 @@ data Options {
   file: cli.FileOrDash,  // the model's listing in JSON, or - for standard input
   trim: Text?,           // show only this trim
   routes: Bool,          // list the routes as text, in place of the picture
+  campaign: cli.File?,   // plan the updates in this JSON file, and add a timeline to each sheet
+  plan: Bool,            // list the campaign's plan as text, in place of the picture
   out: cli.File?,        // save to this file, in place of printing
 }
+  where not (routes and (plan or campaign is not none)),
+    "--routes can't be used with --campaign or --plan",
+    not plan or campaign is not none, "--plan needs --campaign"
 
 Options is cli.Cli {
-  file as "FILE", trim as "-t --trim NAME", routes as "-r --routes", out as "-o --out FILE"
+  file as "FILE",
+  trim as "-t --trim NAME",
+  routes as "-r --routes",
+  campaign as "--campaign FILE",
+  plan as "--plan",
+  out as "-o --out FILE"
 }
 
 // A command line that parses, but asks for something that can't be done.
@@ -28,6 +40,10 @@ fn chosen_trims(car: Car, choice: Str?) -> List<TrimId> {
   trim = car.trims.find_where(listed => name_key(listed) == name_key(name))
     else fail BadOption { message: "there's no trim \"{name}\", only {car.trims.join(", ")}" }
   [trim]
+}
+
+fn read_campaign(car: Car, file: cli.File?) -> List<Update>? {
+  campaign.parse(car, io.read(try file?.path()))
 }
 
 // Nothing says where a pipe's contents came from, so this goes by what's in the file.
@@ -51,8 +67,11 @@ fn run(options: Options) {
 
   car = listing.parse(io.reader_or_stdin(options.file.path()).read_all())
   trims = chosen_trims(car, options.trim)
+  updates = read_campaign(car, options.campaign)
   output = if options.routes {
     trims.map(trim => report.write(car, trim)).join("\n")
+  } else if options.plan and updates is some(listed) {
+    trims.map(trim => report.write_plan(car, trim, Plan(car, trim, listed))).join("\n")
   } else {
     page.draw(car, search.arrange(car), trims)
   }

@@ -88,8 +88,10 @@ pub fn Model.route(self, id: Size) -> List<Leg>? {
   @first_fastest(buses.filter_map(bus => @bus_route(bus)))
 }
 
+pub fn Model.bus_name(self, bus: Size) -> Text { "[{written(@car.buses[bus])}]" }
+
 pub fn Model.stops(self, route: [Leg]) -> List<Text> {
-  route.flat_map(leg => [@name(leg.sender), "[{written(@car.buses[leg.bus])}]"])
+  route.flat_map(leg => [@name(leg.sender), @bus_name(leg.bus)])
 }
 
 pub fn Model.words(self, route: [Leg]) -> Text { @stops(route).join(" > ") }

@@ -1,7 +1,8 @@
-// Writes a trim's routes, and the gateways that others depend on, as plain text.
+// Writes a trim's routes and the gateways that others depend on, or its plan, as plain text.
 import unicode
 import ./car { Car, TrimId }
 import ./gateways
+import ./plan { Plan, clock }
 import ./routes
 import ./wording
 
@@ -30,4 +31,26 @@ pub fn write(car: Car, trim: TrimId) -> Text {
   }
 
   report
+}
+
+pub fn write_plan(car: Car, trim: TrimId, plan: Plan) -> Text {
+  var rows: List<List<Text>> = [["Controller", "Start", "Sent", "Done", "Slowest bus"]]
+  for row in plan.rows {
+    // In a tie, this is the one nearest the modem.
+    slowest = row.job.route.min_by(hop => car.speed(hop.bus))
+    rows.push([
+      wording.name(car, row.job.update.controller),
+      clock(row.times.start),
+      clock(row.times.sent),
+      clock(row.times.done),
+      if slowest is some(hop) { wording.bus(car, hop.bus) } else { "modem" },
+    ])
+  }
+
+  var report = "{car.title(trim)}\n{unicode.format_table(rows, [])}"
+  if not plan.unreachable.is_empty() {
+    report.add("Unreachable: {wording.list(car, plan.unreachable).text()}\n")
+  }
+
+  "{report}Total {clock(plan.total())}\n"
 }

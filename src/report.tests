@@ -1,6 +1,8 @@
+import ./model { Model }
 import ./proofread
 import ./readback { Twins }
 import ./samples
+import ./stopwatch
 
 test "the report has each route, and just the gateways that are the only way" (seed: Int) {
   for car in [samples.random_car(seed), samples.random_lineup(seed)] {
@@ -37,3 +39,22 @@ test "every list and route in it reads back into the names that it was made from
 }
 
 fn route_column(line: Str) -> Str? { line.cut_text(" gateway").1?.trim_prefix("s") }
+
+test "a plan's text has each row, with its slowest bus, whatever is in the names" (seed: Int) {
+  car = samples.with_speeds(samples.with_odd_names(samples.random_lineup(seed), seed), seed)
+  (model, updates) = (Model(car, 0), samples.random_campaign(car, seed))
+  timed = stopwatch.time(model, updates)
+  var lines: List<Text> = ["Lineup: T0", "Controller Start Sent Done Slowest bus"]
+  for row in timed {
+    route = model.route(row.controller) else panic("it was sent")
+    slowest = route.first_where(leg => model.bus_speed(leg.bus) == model.speed(route))
+    bus = slowest.map(leg => model.bus_name(leg.bus)) else "modem"
+    lines.push("{model.name(row.controller)} {row.clocks().join(" ")} {bus}")
+  }
+
+  lost = stopwatch.unreachable(model, updates)
+  if not lost.is_empty() { lines.push("Unreachable: {model.names(lost)}") }
+  lines.push("Total {stopwatch.clock(stopwatch.total(timed))}")
+  text = write_plan(car, 0, Plan(car, 0, updates))
+  expect text.lines().map(line => line.words().list()) == lines.map(line => line.words().list())
+}

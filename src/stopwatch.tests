@@ -72,3 +72,9 @@ pub fn unreachable(model: Model, updates: [Update]) -> List<Size> {
 }
 
 pub fn total(timed: [Timed]) -> Int { timed.max_by(row => row.done)?.done else 0 }
+
+pub fn clock(seconds: Int) -> Text {
+  "{seconds / 3600}:{(seconds % 3600 / 60).zero_pad(2)}:{(seconds % 60).zero_pad(2)}"
+}
+
+pub fn Timed.clocks(self) -> List<Text> { [@start, @sent, @done].map(clock) }

@@ -1,6 +1,6 @@
 // Writes names, and lists and routes of them, so that a reader can tell where each name ends.
 import unicode
-import ./car { Car, ControllerId }
+import ./car { BusId, Car, ControllerId }
 import ./lettering
 import ./routes { Hop }
 
@@ -18,6 +18,7 @@ fn written(name: Str) -> Text {
 }
 
 pub fn name(car: Car, id: ControllerId) -> Text { written(car.controllers[id].name) }
+pub fn bus(car: Car, id: BusId) -> Text { "[{written(car.buses[id])}]" }
 
 // A list or a route. Each item but the last is followed by the separator and a space.
 pub data Phrase { items: List<Text>, separator: Text = "" }
@@ -28,7 +29,7 @@ pub fn list(car: Car, ids: [ControllerId]) -> Phrase {
 
 // Names each sender and, in brackets, each bus, as in "Modem > [Backbone] > Gateway > [Body CAN]".
 pub fn route(car: Car, hops: [Hop]) -> Phrase {
-  items = hops.flat_map(hop => [name(car, hop.sender), "[{written(car.buses[hop.bus])}]"])
+  items = hops.flat_map(hop => [name(car, hop.sender), bus(car, hop.bus)])
   Phrase { items, separator: " >" }
 }
 
