@@ -33,3 +33,6 @@ pub fn parse(car: Car, source: [u8]) -> List<Update> {
     restart: listed[at].restart,
   })
 }
+
+// Whether someone meant this as a campaign, even if `parse` would find a mistake in it.
+pub fn resembles_one(source: [u8]) -> Bool { listing.has_top_field(source, "updates") }

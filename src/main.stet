@@ -46,11 +46,15 @@ fn read_campaign(car: Car, file: cli.File?) -> List<Update>? {
   campaign.parse(car, io.read(try file?.path()))
 }
 
+type Input = listing | campaign
+
 // Nothing says where a pipe's contents came from, so this goes by what's in the file.
-fn holds_listing(out: Path?) -> Bool {
-  path = out else return false
-  stat = io.stat(path) else return false
-  stat.kind == :file and listing.resembles_one(io.read(path))
+fn input_in(out: Path?) -> Input? {
+  path = try out
+  if io.stat(path)?.kind != :file { return none }
+  contents = io.read(path)
+  if listing.resembles_one(contents) { return :listing }
+  if campaign.resembles_one(contents) { :campaign } else { none }
 }
 
 fn run(options: Options) {
@@ -61,8 +65,8 @@ fn run(options: Options) {
 
   claim never uses drawing.Drawing.network except [page.draw]
 
-  // The only write is the output's, and it never lands on a listing.
-  claim before io.save_or_print(target, _) { last holds_listing(target) returned false }
+  // The only write is the output's, and it never lands on a listing or a campaign.
+  claim before io.save_or_print(target, _) { last input_in(target) returned none }
   claim never uses files except [files.read, io.save_or_print]
 
   car = listing.parse(io.reader_or_stdin(options.file.path()).read_all())
@@ -77,8 +81,8 @@ fn run(options: Options) {
   }
 
   out = options.out?.path()
-  if holds_listing(out) {
-    fail BadOption { message: "--out would overwrite a listing" }
+  if input_in(out) is some(input) {
+    fail BadOption { message: "--out would overwrite a {input.name}" }
   }
 
   io.save_or_print(out, add => add(output))

@@ -629,3 +629,19 @@ test "--plan needs --campaign, and neither goes with --routes" with scenarios {
     expect result.exit_code == 2 and result.stdout == "" and result.stderr.contains(message)
   })
 }
+
+test "no campaign is replaced, whether or not it's the one that's read" with scenarios {
+  refusal = "--out would overwrite a campaign"
+  with_campaign(wren, spring, () => {
+    check_failure("car.json --campaign spring.json --plan --out spring.json", 2, refusal)
+    expect read_file("spring.json") == spring
+
+    for saved in [spring, "\u{feff}{spring}", "// A comment\n{spring}", `{"updates": null}`] {
+      write_file("fall.json", saved)
+      for options in ["", "--routes", "--campaign spring.json"] {
+        check_failure("car.json {options} --out fall.json", 2, refusal)
+        expect read_file("fall.json") == saved
+      }
+    }
+  })
+}
