@@ -9,8 +9,9 @@ import ./routes { Route }
 import ./sheet { Role, Sheet }
 import ./wording { Phrase }
 
-const font_size = 12
-const line_height = 17
+pub const font_size = 12
+pub const heading_size = 15
+pub const line_height = 17
 const swatch_width = 28
 const key_gap = 28      // between a label and the next swatch
 const max_width = 1400  // So both of a table's columns fit on one screen, however wide the map is.
@@ -24,7 +25,11 @@ const role_labels: List<(Role, Text)> = [
 ]
 
 // Grows down the page as things are added to it.
-pub type Footer { pub readonly parts: List<Html> = [], pub readonly bottom: Int, width: Int }
+pub type Footer {
+  pub readonly parts: List<Html> = [],
+  pub readonly bottom: Int,
+  pub readonly width: Int,
+}
 
 pub fn Footer.new(car: Car, sheet: Sheet, top: Int, page_width: Int) -> Footer {
   var footer = Footer { bottom: top, width: min(page_width, max_width) }
@@ -71,7 +76,7 @@ data Row { subject: Phrase, color: Text, controllers: Phrase }
 fn Footer.add_table(edit self, heading: Str, rows: [Row]) {
   if rows.is_empty() { return }
   @bottom += 36
-  @parts.push(pen.text(margin, @bottom, heading, Font { size: 15, is_bold: true }))
+  @parts.push(pen.text(margin, @bottom, heading, Font { size: heading_size, is_bold: true }))
   @bottom += 8
 
   column_width = (@width - 3 * margin) / 2
@@ -86,16 +91,23 @@ fn Footer.add_table(edit self, heading: Str, rows: [Row]) {
 // Returns how many lines the phrase took.
 fn Footer.add_lines(edit self, x: Int, width: Int, phrase: Phrase, color: Str) -> Int {
   lines = phrase.lines(font_size, width)
+  @parts.append(cell(x, @bottom, width, lines, color))
+  lines.size
+}
+
+// Draws these lines one below another, in a column of this width.
+pub fn cell(x: Int, top: Int, width: Int, lines: [Text], color: Str) -> List<Html> {
+  var parts = List<Html>()
   for index, line in lines {
-    y = @bottom + (index + 1) * line_height
+    y = top + (index + 1) * line_height
 
     // A line may hang halfway across the gap after its column. One that can't be broken to fit in
     // that is set smaller.
     scale = min(F64(width + margin / 2) / F64(lettering.width(line, font_size)), 1.0)
-    @parts.push(pen.text(x, y, line, Font { size: font_size, color, scale }))
+    parts.push(pen.text(x, y, line, Font { size: font_size, color, scale }))
   }
 
-  lines.size
+  parts
 }
 
 fn unreachable_rows(car: Car, sheet: Sheet) -> List<Row> {

@@ -59,7 +59,7 @@ fn input_in(out: Path?) -> Input? {
 
 fn run(options: Options) {
   // Whichever trims are chosen, their sheets get the layout of the whole listing.
-  claim before page.draw(drawn, layout, _) {
+  claim before page.draw(drawn, layout, _, _) {
     last listing.parse returned listed and drawn == listed and layout == search.arrange(listed)
   }
 
@@ -77,7 +77,7 @@ fn run(options: Options) {
   } else if options.plan and updates is some(listed) {
     trims.map(trim => report.write_plan(car, trim, Plan(car, trim, listed))).join("\n")
   } else {
-    page.draw(car, search.arrange(car), trims)
+    page.draw(car, search.arrange(car), trims, updates)
   }
 
   out = options.out?.path()

@@ -645,3 +645,39 @@ test "no campaign is replaced, whether or not it's the one that's read" with sce
     }
   })
 }
+
+test "with --campaign, each sheet gains a timeline below its tables, and is otherwise the same"
+    with scenarios {
+  with_campaign(three_trims, five_updates, () => {
+    expect run_command("car.json --campaign spring.json --out spring.svg") == CommandResult {}
+    picture = read_file("spring.svg") else panic("it was saved")
+    car = listing.parse(three_trims)
+    proofread.page(car, [0, 1, 2], picture)
+
+    plain = svg.sheets(run_command("car.json").stdout)
+    for trim, sheet in svg.sheets(picture) {
+      // The first line is the paper, which has grown.
+      (above, some(timeline)) = sheet.cut_text("<g class='timeline'>") else panic("it has one")
+      expect "{above}</g>".lines()[1..] == plain[trim].lines()[1..]
+      tables_end =
+        svg.elements(above, "text").map(line => line.at("y")).max() else panic("it has text")
+      paper = svg.elements(sheet, "rect")[0]
+      expect svg.elements(timeline, "text")
+        .all(line => tables_end + 24 < line.at("y") < paper.at("height") - 24)
+
+      options = "--campaign spring.json --trim {car.trims[trim]}"
+      expect svg.sheets(run_command("car.json {options}").stdout) == [sheet]
+    }
+
+    expect svg.groups(picture, "outcome").map(group => svg.texts(group)) == [
+      [`Unreachable: "Sensor, rain", Gateway, "Door, left"`, "Total 0:00:00"],
+      [`Unreachable: "Sensor, rain"`, "Total 0:00:25"],
+      ["Total 0:00:43"],
+    ]
+    expect svg.groups(svg.sheets(picture)[1], "update").map(group => svg.texts(group)) == [
+      [`"Door, left"`, "0:00:00", "0:00:05", "0:00:06"],
+      ["Gateway", "0:00:06", "0:00:08", "0:00:18"],
+      ["Modem", "0:00:18", "0:00:18", "0:00:25"],
+    ]
+  })
+}

@@ -1,12 +1,15 @@
 // Puts the trims' sheets in one SVG file, one below another.
 import markup
+import ./campaign { Update }
 import ./car { Car, TrimId }
 import ./drawing { Drawing }
 import ./footer { Footer }
 import ./geometry { Geometry, margin, title_size }
 import ./layout { Layout }
 import ./pen { Font }
+import ./plan { Plan }
 import ./sheet { Sheet }
+import ./timeline { Timeline }
 
 const sheet_gap = 24
 
@@ -25,7 +28,8 @@ fn header(car: Car, sheet: Sheet) -> List<Html> {
   ]
 }
 
-pub fn draw(car: Car, take layout: Layout, trims: [TrimId]) -> Text {
+// If there's a campaign, each sheet ends with its timeline.
+pub fn draw(car: Car, take layout: Layout, trims: [TrimId], updates: List<Update>? = none) -> Text {
   // Every sheet is drawn with the same geometry, in which the chosen trims have no say.
   claim before Drawing.network(drawn) { drawn.geometry == Geometry(car, layout) }
 
@@ -36,13 +40,21 @@ pub fn draw(car: Car, take layout: Layout, trims: [TrimId]) -> Text {
     if not sheets.is_empty() { top += sheet_gap }
     sheet = Sheet(car, geometry.layout, trim)
     footer = Footer(car, sheet, geometry.map_bottom(), width)
-    height = footer.bottom + margin
+    timeline =
+      updates.map(listed => Timeline(car, Plan(car, trim, listed), footer.bottom, footer.width))
+    ending: Html = if timeline is some(drawn) {
+      "<g class='timeline'>\n{drawn.parts}</g>\n"
+    } else {
+      ""
+    }
+
+    height = (timeline?.bottom else footer.bottom) + margin
     sheets.push("""
       <g class="sheet" transform="translate(0 {top})">
       <rect width="{width}" height="{height}" fill="{pen.paper}"/>
       {header(car, sheet)}{Drawing { car, geometry, sheet }.network()}<g class='footer'>
       {footer.parts}</g>
-      </g>
+      {ending}</g>
 
       """)
     top += height

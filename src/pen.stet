@@ -7,6 +7,7 @@ pub const faint = "#b4bcc8"
 pub const idle = "#8b95a5"
 pub const paper = "#ffffff"
 pub const band = "#f3f5f9"
+pub const hairline = "#e3e7ee"
 pub const alarm = "#c81e1e"
 
 // A route's color says how many gateways it has crossed so far. The last is for that many or more.
@@ -42,7 +43,11 @@ pub fn bar(left: Int, right: Int, y: Int, color: Str) -> Html {
 
 // A hairline between the rows of a table.
 pub fn rule(left: Int, right: Int, y: Int) -> Html {
-  "<rect x='{left}' y='{y}' width='{right - left}' height='1' fill='#e3e7ee'/>\n"
+  "<rect x='{left}' y='{y}' width='{right - left}' height='1' fill='{hairline}'/>\n"
+}
+
+pub fn upright_rule(x: Int, top: Int, height: Int, color: Str) -> Html {
+  "<rect x='{x}' y='{top}' width='1' height='{height}' fill='{color}'/>\n"
 }
 
 pub fn dot(x: Int, y: Int, color: Str) -> Html {

@@ -226,7 +226,7 @@ fn tables(model: Model, sheet: Str) {
 
 // The lines have these names, and break only between them, or inside one that's too wide for the
 // column. No line is blank, begins with a comma, or is set smaller though it would fit.
-fn cell(lines: [Element], names: [Text], separator: Str, width: Int) {
+pub fn cell(lines: [Element], names: [Text], separator: Str, width: Int) {
   expect svg.unwrapped(lines) == as_seen(names.join(separator))
   expect lines.map(line => as_seen(line.text)).all(seen => seen != "" and not seen.starts_with(","))
   expect lines.all(

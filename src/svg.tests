@@ -20,6 +20,11 @@ pub fn Element.text_end(self) -> F64 {
   F64(@at("x")) + if @attributes["text-anchor"] == "middle" { width / 2.0 } else { width }
 }
 
+pub fn Element.text_start(self) -> F64 {
+  x = F64(@at("x"))
+  if @attributes["text-anchor"] == "middle" { 2.0 * x - @text_end() } else { x }
+}
+
 const quotes = ascii_set(`"'`)
 
 pub fn elements(source: Str, tag: Str) -> List<Element> {
@@ -31,6 +36,8 @@ pub fn elements(source: Str, tag: Str) -> List<Element> {
     Element { attributes, text: unescape((after else "").cut('<').0) }
   })
 }
+
+pub fn texts(source: Str) -> List<Text> { elements(source, "text").map(line => line.text) }
 
 fn unescape(text: Str) -> Text {
   text
