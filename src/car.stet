@@ -35,8 +35,12 @@ pub fn Car.is_fitted(self, controller: ControllerId, trim: TrimId) -> Bool {
 
 // In a listing that has no speeds, all buses count as equally fast.
 pub fn Car.speed(self, bus: BusId) -> Speed {
+  claim result == bus_speed(self, bus)
+
   if @speeds is some(speeds) { speeds[bus] } else { max_speed }
 }
+
+pub spec fn bus_speed(car: Car, bus: Int) -> Int { car.speeds?.get(bus) else max_speed }
 
 pub fn Car.all_controllers(self) -> List<ControllerId> {
   List.filled_by(@controllers.size, id => id)

@@ -1,7 +1,10 @@
-// The terms and lemmas that show why `find` returns the shortest routes.
+// The terms and lemmas that show why `find` returns the fastest of the shortest routes.
 part of routes
 
-spec fn is_within(found: Route?, hops: Int) -> Bool { found is some(route) and route.size <= hops }
+// What's been found is as good as this route would be with one more hop, on this bus.
+spec fn keeps_up(car: Car, found: Route?, route: [Hop], bus: Int) -> Bool {
+  is_as_good(car, found, route.size + 1, min(speed_of(car, route), bus_speed(car, bus)))
+}
 
 // Each controller's route so far is real, and has no more hops than there have been rounds.
 spec fn controllers_are_sound(car: Car, trim: TrimId, to_controller: [Route?], round: Int) -> Bool {
@@ -41,7 +44,7 @@ spec fn is_sender(car: Car, id: Int) -> Bool {
   0 <= id < car.controllers.size and (id == car.modem or car.controllers[id].forwards)
 }
 
-// If this sender got the update in this round, all of its buses have it.
+// If this sender got the update in this round, all of its buses have it, at least as fast.
 spec fn has_filled(
   car: Car,
   to_controller: [Route?],
@@ -53,7 +56,9 @@ spec fn has_filled(
       and sender < to_controller.size
       and to_controller[sender] is some(route)
       and route.size == round {
-    every bus in car.controllers[sender].buses { bus < to_bus.size and to_bus[bus] is not none }
+    every bus in car.controllers[sender].buses {
+      bus < to_bus.size and keeps_up(car, to_bus[bus], route, bus)
+    }
   }
 }
 
@@ -62,7 +67,7 @@ spec fn has_sent(car: Car, to_controller: [Route?], to_bus: [Route?], round: Int
   every sender, found in to_controller {
     if is_sender(car, sender) and found is some(route) and route.size < round {
       every bus in car.controllers[sender].buses {
-        bus < to_bus.size and is_within(to_bus[bus], route.size + 1)
+        bus < to_bus.size and keeps_up(car, to_bus[bus], route, bus)
       }
     }
   }
@@ -73,7 +78,9 @@ spec fn has_received(car: Car, trim: TrimId, to_bus: [Route?], to_controller: [R
   every id, found in to_controller {
     if id < car.controllers.size and car.controllers[id].trims.has(trim) {
       every bus in car.controllers[id].buses {
-        if bus < to_bus.size and to_bus[bus] is some(route) { is_within(found, route.size) }
+        if bus < to_bus.size and to_bus[bus] is some(route) {
+          is_as_good(car, found, route.size, speed_of(car, route))
+        }
       }
     }
   }
@@ -90,23 +97,23 @@ spec fn has_taken(
 ) -> Bool {
   if not 0 <= id < car.controllers.size or to_bus.size != car.buses.size { return false }
   if before is not none or not car.controllers[id].trims.has(trim) { return after == before }
-  if after is none {
-    return every bus in car.controllers[id].buses { to_bus[bus] is none }
+  buses = car.controllers[id].buses
+  taken = after else return every bus in buses { to_bus[bus] is none }
+  (any bus in buses { after == to_bus[bus] }) and every bus in buses {
+    if to_bus[bus] is some(route) { speed_of(car, route) <= speed_of(car, taken) }
   }
-
-  any bus in car.controllers[id].buses { after == to_bus[bus] }
 }
 
 // No controller is more than one hop behind a sender with which it shares a bus.
 spec fn is_settled(car: Car, trim: TrimId, to_controller: [Route?]) -> Bool {
   to_controller.size == car.controllers.size
-    and is_within(to_controller[car.modem], 0)
+    and to_controller[car.modem] is some([])
     and every sender in 0..car.controllers.size {
       if is_sender(car, sender) and to_controller[sender] is some(route) {
         every id in 0..car.controllers.size {
           every bus in car.controllers[sender].buses {
             if car.controllers[id].trims.has(trim) and car.controllers[id].buses.has(bus) {
-              is_within(to_controller[id], route.size + 1)
+              keeps_up(car, to_controller[id], route, bus)
             }
           }
         }
@@ -114,7 +121,7 @@ spec fn is_settled(car: Car, trim: TrimId, to_controller: [Route?]) -> Bool {
     }
 }
 
-proof fn none_is_shorter(
+proof fn none_is_better(
   car: Car,
   trim: TrimId,
   to_controller: [Route?],
@@ -122,11 +129,13 @@ proof fn none_is_shorter(
   target: Int,
 ) {
   require is_settled(car, trim, to_controller)
-  claim if leads_to(car, trim, other, target) { is_within(to_controller[target], other.size) }
+  claim if leads_to(car, trim, other, target) {
+    is_as_good(car, to_controller[target], other.size, speed_of(car, other))
+  }
 
   if other.size > 0 and leads_to(car, trim, other, target) {
     last = other[other.size - 1]
-    none_is_shorter(car, trim, to_controller, other[..other.size - 1], last.sender)
+    none_is_better(car, trim, to_controller, other[..other.size - 1], last.sender)
   }
 }
 
@@ -134,12 +143,12 @@ proof fn none_is_shorter(
 spec fn buses_are_settled(car: Car, to_controller: [Route?], to_bus: [Route?]) -> Bool {
   to_bus.size == car.buses.size and every sender, found in to_controller {
     if is_sender(car, sender) and found is some(route) {
-      every bus in car.controllers[sender].buses { is_within(to_bus[bus], route.size + 1) }
+      every bus in car.controllers[sender].buses { keeps_up(car, to_bus[bus], route, bus) }
     }
   }
 }
 
-proof fn none_is_shorter_to_bus(
+proof fn none_is_better_to_bus(
   car: Car,
   trim: TrimId,
   to_controller: [Route?],
@@ -148,10 +157,12 @@ proof fn none_is_shorter_to_bus(
   bus: Int,
 ) {
   require is_settled(car, trim, to_controller), buses_are_settled(car, to_controller, to_bus)
-  claim if leads_onto(car, trim, other, bus) { is_within(to_bus[bus], other.size) }
+  claim if leads_onto(car, trim, other, bus) {
+    is_as_good(car, to_bus[bus], other.size, speed_of(car, other))
+  }
 
   if leads_onto(car, trim, other, bus) {
     last = other[other.size - 1]
-    none_is_shorter(car, trim, to_controller, other[..other.size - 1], last.sender)
+    none_is_better(car, trim, to_controller, other[..other.size - 1], last.sender)
   }
 }

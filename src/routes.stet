@@ -1,7 +1,7 @@
 // Finds the route that an update takes from the modem to each controller.
 part route_proofs
 
-import ./car { BusId, Car, ControllerId, Speed, TrimId, max_speed }
+import ./car { BusId, Car, ControllerId, Speed, TrimId, bus_speed, max_speed }
 
 // One leg of a route, on which the sender puts the update on the bus.
 pub data Hop { sender: ControllerId, bus: BusId }
@@ -18,9 +18,24 @@ pub fn gateways_on(route: [Hop]) -> List<ControllerId> {
 
 // A route is as fast as its slowest bus.
 pub fn speed(car: Car, route: [Hop]) -> Speed {
+  claim result == speed_of(car, route)
+
   var slowest: Speed = max_speed
-  for hop in route { slowest = min(slowest, car.speed(hop.bus)) }
+  for at, hop in route {
+    invariant slowest == speed_of(car, route[..at])
+
+    slowest = min(slowest, car.speed(hop.bus))
+  }
+
   slowest
+}
+
+pub spec fn speed_of(car: Car, hops: [Hop]) -> Int {
+  claim every hop in hops { result <= bus_speed(car, hop.bus) }
+  claim hops.size == 0 or any hop in hops { result == bus_speed(car, hop.bus) }
+
+  last = hops.last() else return max_speed
+  min(speed_of(car, hops[..hops.size - 1]), bus_speed(car, last.bus))
 }
 
 pub fn can_send(car: Car, controller: ControllerId) -> Bool {
@@ -67,6 +82,12 @@ pub spec fn leads_onto(car: Car, trim: TrimId, hops: [Hop], bus: Int) -> Bool {
   hops.size > 0 and hops[hops.size - 1].bus == bus and is_way(car, trim, hops)
 }
 
+// There's a route, and it has fewer hops than this, or as many and at least this speed.
+pub spec fn is_as_good(car: Car, found: Route?, hops: Int, pace: Int) -> Bool {
+  found is some(route)
+    and (route.size < hops or (route.size == hops and speed_of(car, route) >= pace))
+}
+
 pub spec fn follows_buses(to_bus: [Route?], hops: [Hop]) -> Bool {
   every i, hop in hops {
     hop.bus < to_bus.size and to_bus[hop.bus] is some(route) and route == hops[..i + 1]
@@ -108,6 +129,23 @@ pub fn find(car: Car, trim: TrimId) -> Routes {
     }
   }
 
+  // Of the ways to a controller or a bus that are just as short, none is faster.
+  claim every target, found in result.to_controller {
+    every other: Route {
+      if leads_to(car, trim, other, target) {
+        is_as_good(car, found, other.size, speed_of(car, other))
+      }
+    }
+  }
+
+  claim every bus, found in result.to_bus {
+    every other: Route {
+      if leads_onto(car, trim, other, bus) {
+        is_as_good(car, found, other.size, speed_of(car, other))
+      }
+    }
+  }
+
   claim form_tree(result)
 
   var to_controller = List<Route?>.filled(car.controllers.size, none)
@@ -128,23 +166,27 @@ pub fn find(car: Car, trim: TrimId) -> Routes {
     // Once a round changes nothing, no hop leads anywhere sooner, and so no chain of hops does.
     prove is_settled(car, trim, to_controller)
 
-    // So each controller's route is a shortest one.
+    // So each controller's route is the fastest of the shortest.
     prove every target in 0..car.controllers.size {
       every other: Route {
-        if leads_to(car, trim, other, target) { is_within(to_controller[target], other.size) }
+        if leads_to(car, trim, other, target) {
+          is_as_good(car, to_controller[target], other.size, speed_of(car, other))
+        }
       }
     } by {
-      none_is_shorter(car, trim, to_controller, other, target)
+      none_is_better(car, trim, to_controller, other, target)
     }
 
     // And so is each bus's, which is one hop longer than its nearest sender's.
     prove buses_are_settled(car, to_controller, to_bus)
     prove every bus in 0..car.buses.size {
       every other: Route {
-        if leads_onto(car, trim, other, bus) { is_within(to_bus[bus], other.size) }
+        if leads_onto(car, trim, other, bus) {
+          is_as_good(car, to_bus[bus], other.size, speed_of(car, other))
+        }
       }
     } by {
-      none_is_shorter_to_bus(car, trim, to_controller, to_bus, other, bus)
+      none_is_better_to_bus(car, trim, to_controller, to_bus, other, bus)
     }
   }
 
@@ -155,7 +197,7 @@ pub fn find(car: Car, trim: TrimId) -> Routes {
 // also takes over a bus that was fed more slowly in this round.
 fn send(car: Car, trim: TrimId, round: Int, to_controller: [Route?], edit to_bus: [Route?]) {
   proved require to_controller.size == car.controllers.size and to_bus.size == car.buses.size
-  proved require is_within(to_controller[car.modem], 0)
+  proved require to_controller[car.modem] is some([])
   proved require controllers_are_sound(car, trim, to_controller, round)
   proved require buses_are_sound(car, trim, to_bus, round)
   proved require all_follow(to_controller, to_bus)
@@ -171,7 +213,13 @@ fn send(car: Car, trim: TrimId, round: Int, to_controller: [Route?], edit to_bus
     route_speed = speed(car, route)
     for at, bus in car.controllers[sender].buses {
       invariant every done in 0..sender { has_filled(car, to_controller, to_bus, round, done) }
-      invariant every i in 0..at { to_bus[car.controllers[sender].buses[i]] is not none }
+      invariant every done in car.controllers[sender].buses[..at] {
+        keeps_up(car, to_bus[done], route, done)
+      }
+
+      invariant only_gains(old to_bus, to_bus, round + 1)
+      invariant buses_are_sound(car, trim, to_bus, round + 1)
+      invariant all_follow(to_controller, to_bus)
 
       if is_beaten(car, to_bus[bus], round + 1, min(route_speed, car.speed(bus))) {
         to_bus[bus] = route + [Hop { sender, bus }]
@@ -188,8 +236,26 @@ fn is_beaten(car: Car, found: Route?, hops: Int, offered: Speed) -> Bool {
 
 // Of these buses, the one that has the fastest route so far, or the first such in a tie.
 fn fastest_bus(car: Car, to_bus: [Route?], buses: [BusId]) -> BusId? {
+  proved require every bus in buses { bus < to_bus.size }
+  claim match result {
+    none => every bus in buses { to_bus[bus] is none }
+    some(best) => buses.has(best) and to_bus[best] is some(taken) and every bus in buses {
+      if to_bus[bus] is some(route) { speed_of(car, route) <= speed_of(car, taken) }
+    }
+  }
+
   var fastest: BusId? = none, best_speed = 0
-  for bus in buses {
+  for at, bus in buses {
+    invariant if fastest is some(best) {
+      buses.has(best) and to_bus[best] is some(taken) and best_speed == speed_of(car, taken)
+    } else {
+      best_speed == 0
+    }
+
+    invariant every seen in buses[..at] {
+      if to_bus[seen] is some(other) { 0 < speed_of(car, other) <= best_speed }
+    }
+
     route = to_bus[bus] else continue
     route_speed = speed(car, route)
     if route_speed > best_speed {
