@@ -5,35 +5,87 @@ import ./routes
 import ./schedule { Times }
 import ./traffic { Job }
 
-pub data Row { job: Job, times: Times }
+// The position is the update's in the campaign.
+pub data Row { job: Job, position: Size, times: Times = Times {} }
 
 pub data Plan {
   rows: List<Row>,                  // by start, and then in campaign order
   unreachable: List<ControllerId>,  // in campaign order
 }
 
-// A job, with its update's position in the campaign.
-data Turn { job: Job, position: Int }
+// In this order, the rows go slowest route first, with ties in campaign order, and have the times
+// that come of taking turns that way.
+pub spec fn take_turns(car: Car, rows: [Row]) -> Bool {
+  schedule.follows_rules(car, rows.map(row => row.job), rows.map(row => row.times))
+    and every at in 1..rows.size {
+      (first, second) = (rows[at - 1], rows[at])
+      gain = routes.speed_of(car, second.job.route) - routes.speed_of(car, first.job.route)
+      gain > 0 or (gain == 0 and first.position < second.position)
+    }
+}
 
 pub fn Plan.new(car: Car, trim: TrimId, updates: [Update]) -> Plan {
+  // The rows are for just those updates that have a route on this trim's map, and follow it.
+  claim every row in result.rows {
+    updates.get(row.position) == row.job.update
+      and routes.find(car, trim).to_controller.get(row.job.update.controller) is some(some(route))
+      and route == row.job.route
+  }
+
+  claim every position, update in updates {
+    if routes.find(car, trim).to_controller.get(update.controller) is some(some(_)) {
+      any row in result.rows { row.position == position }
+    }
+  }
+
+  claim any turns: List<Row> {
+    is_permutation(turns, result.rows) and take_turns(car, turns)
+  }
+
+  // No gateway, nor the modem, starts its update while another still depends on it.
+  claim every gateway in result.rows {
+    every row in result.rows {
+      if schedule.passes_through(row.job, gateway.job.update.controller) {
+        row.times.done <= gateway.times.start
+      }
+    }
+  }
+
   found = routes.find(car, trim).to_controller
-  var turns = List<Turn>(), unreachable = List<ControllerId>()
+  var rows = List<Row>(), unreachable = List<ControllerId>()
   for position, update in updates {
+    invariant every row in rows {
+      row.position < position
+        and updates[row.position] == row.job.update
+        and found.get(row.job.update.controller) is some(some(route))
+        and route == row.job.route
+    }
+
+    invariant every j in 0..rows.size {
+      every i in 0..j { rows[i].position != rows[j].position }
+    }
+
+    invariant every seen in 0..position {
+      if found.get(updates[seen].controller) is some(some(_)) {
+        any row in rows { row.position == seen }
+      }
+    }
+
     if found[update.controller] is some(route) {
-      turns.push(Turn { job: Job { update, route }, position })
+      rows.push(Row { job: Job { update, route }, position })
     } else if car.is_fitted(update.controller, trim) {
       unreachable.push(update.controller)
     }
   }
 
-  // The sort is stable, so equally slow routes take their turns in campaign order.
-  turns.sort_by(turn => routes.speed(car, turn.job.route))
-  times = schedule.run(car, turns.map(turn => turn.job))
-  rows = List<Size>
-    .filled_by(turns.size, at => at)
-    .sorted_by(at => (times[at].start, turns[at].position))
-    .map(at => Row { job: turns[at].job, times: times[at] })
-  Plan { rows, unreachable }
+  rows.sort_by(row => (routes.speed(car, row.job.route), row.position))
+  jobs = rows.map(row => row.job)
+  times = schedule.run(car, jobs)
+  timed = List.filled_by(rows.size, at => Row { ..rows[at], times: times[at] })
+  prove timed.map(row => row.job) == jobs and timed.map(row => row.times) == times
+  prove take_turns(car, timed)
+  prove every at, row in rows { timed[at].position == row.position }
+  Plan { rows: timed.sorted_by(row => (row.times.start, row.position)), unreachable }
 }
 
 pub fn Plan.total(self) -> Int { @rows.map(row => row.times.done).max() else 0 }
