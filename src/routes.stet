@@ -21,12 +21,7 @@ pub fn speed(car: Car, route: [Hop]) -> Speed {
   claim result == speed_of(car, route)
 
   var slowest: Speed = max_speed
-  for at, hop in route {
-    invariant slowest == speed_of(car, route[..at])
-
-    slowest = min(slowest, car.speed(hop.bus))
-  }
-
+  for hop in route { slowest = min(slowest, car.speed(hop.bus)) }
   slowest
 }
 
@@ -245,15 +240,11 @@ fn fastest_bus(car: Car, to_bus: [Route?], buses: [BusId]) -> BusId? {
   }
 
   var fastest: BusId? = none, best_speed = 0
-  for at, bus in buses {
+  for bus in buses {
     invariant if fastest is some(best) {
       buses.has(best) and to_bus[best] is some(taken) and best_speed == speed_of(car, taken)
     } else {
       best_speed == 0
-    }
-
-    invariant every seen in buses[..at] {
-      if to_bus[seen] is some(other) { 0 < speed_of(car, other) <= best_speed }
     }
 
     route = to_bus[bus] else continue

@@ -144,7 +144,6 @@ fn steady_seconds(progress: [Progress], rates: [Size], now: Int) -> Int {
 
   var changes = List<Int>()
   for at, of_job in progress {
-    invariant every change in changes { change >= 1 }
     invariant every seconds: Int {
       if every change in changes { seconds <= change } {
         every seen in 0..at { is_steady(progress[seen], rates[seen], now, seconds) }

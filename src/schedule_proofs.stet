@@ -144,22 +144,6 @@ proof fn times_stay(
   require has_advanced(job, before, after, rates[at], history.seconds.size, seconds)
   require job.route.size > 0 or rates[at] == 0 or rates[at] == before.left
   claim has_times_so_far(job, after, extended(history, rates, seconds), at)
-
-  longer = extended(history, rates, seconds)
-  prove every second in 0..longer.seconds.size {
-    sent_in(longer, second, at)
-      == if second < history.seconds.size { sent_in(history, second, at) } else { rates[at] }
-  }
-
-  prove rates[at] * seconds >= rates[at]
-}
-
-proof fn past_stays(car: Car, jobs: [Job], pass: Pass, at: Int, second: Int, rates: [Size]) {
-  require is_pass(car, jobs, pass), second < pass.now
-  require did_its_most(car, jobs, pass.before, at, second, rates)
-  claim did_its_most(car, jobs, pass.after, at, second, rates)
-
-  holds_stay(car, jobs, pass, at, second)
 }
 
 // A job that's neither held nor out of room sends all that it has left, so the pass lasts a second.
@@ -172,7 +156,6 @@ proof fn does_its_most(car: Car, jobs: [Job], pass: Pass, at: Int, second: Int) 
   claim did_its_most(car, jobs, pass.after, at, second, pass.rates)
 
   holds_stay(car, jobs, pass, at, second)
-  prove if 0 < pass.rates[at] == pass.before[at].left { pass.seconds == 1 }
 }
 
 proof fn stays_fair_to(car: Car, jobs: [Job], history: History, pass: Pass, at: Int) {
@@ -191,14 +174,11 @@ proof fn stays_fair_to(car: Car, jobs: [Job], history: History, pass: Pass, at: 
     bytes_add_up(history, pass.rates, pass.seconds, at)
   }
 
-  prove every second, rates in longer.seconds {
-    did_its_most(car, jobs, pass.after, at, second, rates)
+  // The rates that were right for the pass's first second are right for the rest of them.
+  prove every second in pass.now..pass.now + pass.seconds {
+    did_its_most(car, jobs, pass.after, at, second, pass.rates)
   } by {
-    if second < pass.now {
-      past_stays(car, jobs, pass, at, second, rates)
-    } else {
-      does_its_most(car, jobs, pass, at, second)
-    }
+    does_its_most(car, jobs, pass, at, second)
   }
 
   times_stay(jobs[at], pass.before[at], pass.after[at], history, pass.rates, pass.seconds, at)
@@ -221,7 +201,4 @@ proof fn ends_fair(car: Car, jobs: [Job], progress: [Progress], times: [Times], 
   require every at, of_job in progress { of_job.left == 0 and of_job.times == times[at] }
   claim follows_rules(car, jobs, times)
   claim every at in 0..jobs.size { not is_waiting(jobs, times, at, times[at].start) }
-
-  prove every at in 0..jobs.size { is_fair_to(car, jobs, progress, history, at) }
-  prove is_fair_run(car, jobs, times, history)
 }

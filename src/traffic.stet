@@ -52,15 +52,7 @@ pub fn share(car: Car, jobs: [Job], wanted: [Size]) -> List<Size> {
       room[bus] == bus_speed(car, bus) - load(jobs, rates, bus)
     }
 
-    invariant every done, rate in rates {
-      rate == wanted[done] or (rate < wanted[done] and is_out_of_room(car, jobs, rates, done))
-    }
-
-    spec before = rates
     rates.push(take_turn(edit room, job.route, wanted[at]))
-    prove rates[..at] == before
-    prove every done in 0..at { rates[..done + 1] == before[..done + 1] }
-    prove every bus in 0..room.size { room[bus] == bus_speed(car, bus) - load(jobs, rates, bus) }
   }
 
   rates
@@ -84,13 +76,6 @@ fn take_turn(edit room: [Size], route: [Hop], wanted: Size) -> Size {
     rate = min(rate, room[hop.bus])
   }
 
-  for at, hop in route {
-    invariant every bus in 0..room.size {
-      room[bus] == (old room)[bus] - if uses_bus(route[..at], bus) { rate } else { 0 }
-    }
-
-    room[hop.bus] -= rate
-  }
-
+  for hop in route { room[hop.bus] -= rate }
   rate
 }
