@@ -2,15 +2,18 @@
 
 Draws a car's data buses as horizontal bars with its controllers tapping into them, and traces the
 route that an update takes from the modem to each. It writes one SVG file, with a sheet for each
-trim level.
+trim level. It can also plan an update campaign: when each gateway may restart, and how long the car
+stays parked.
 
     stet build -o tmp/busmap
     tmp/busmap examples/kestrel.json -o tmp/kestrel.svg               # every trim's sheet
     tmp/busmap examples/kestrel.json --trim Touring > tmp/touring.svg # just one
     tmp/busmap examples/small.json --routes                           # the routes, as text
+    tmp/busmap examples/wren.json --campaign examples/spring.json -o tmp/spring.svg # with timelines
+    tmp/busmap examples/wren.json --campaign examples/spring.json --plan            # as text
 
-It exits with 1 for a mistake in the listing, and with 2 for a wrong option or a file that it can't
-read or write. An unreachable controller is a finding and not an error.
+It exits with 1 for a mistake in the listing or the campaign, and with 2 for a wrong option or a file
+that it can't read or write. An unreachable controller is a finding and not an error.
 
 ## The listing
 
@@ -34,6 +37,49 @@ A controller forwards only if it says so, and is in every trim unless it names s
 `trims` has one, called Standard. Unknown fields, and names that are repeated or aren't listed, are
 refused.
 
+A listing may also have `"speeds": {"Backbone": 100000, "Body CAN": 10000}`, in bytes a second, which
+has to name every bus once. A route is as fast as its slowest bus, and among equally short routes the
+fastest wins.
+
+## Planning a campaign
+
+`--campaign FILE` needs a listing that has speeds, and reads a JSON file with at least one update:
+
+```json
+{
+  "updates": [
+    {"controller": "Gateway", "bytes": 250000, "restart": 30},
+    {"controller": "Lights", "bytes": 600000}
+  ]
+}
+```
+
+`restart` is in seconds, and is 0 if it's left out. Speeds, bytes and restarts are whole numbers from
+1 (0 for `restart`) to 1,000,000,000,000. Unknown fields, and controllers that are repeated or aren't
+listed, are refused. Each trim gets its own plan:
+
+- Each update follows its route on that trim's map. One for a controller that's unreachable or not
+  fitted is left out, and holds up nothing.
+- A gateway's update is ready once every update whose route crosses it is done, even if it has a
+  backup. The modem's is ready once all the others are done. The rest are ready at 0.
+- In each second, the ready updates take turns, slowest route first, with ties in campaign order. Each
+  sends as many of its remaining bytes as every bus on its route still has room for, and uses that
+  room on all of them. So an update may slow down or pause.
+- An update **starts** at the beginning of the first second in which it sends a byte. It's **sent** at
+  the end of the last, and **done** `restart` seconds later. Restarting uses no bus. The modem's own
+  update starts and is sent the moment it's ready.
+
+`--plan` prints the plans in place of the picture. Neither option goes with `--routes`.
+
+    Wren: Standard
+    Controller  Start    Sent     Done     Slowest bus
+    Lights      0:00:00  0:01:00  0:01:00  [Body CAN]
+    Gateway     0:01:00  0:01:03  0:01:33  [Backbone]
+    Total 0:01:33
+
+Rows go by start, and then in campaign order. Of equally slow buses, the one nearest the modem is
+named. The campaign's unreachable controllers, if any, are listed before the total, in campaign order.
+
 ## Reading a sheet
 
 - A **dot** is a connection. A tap hops over any bar that it doesn't join.
@@ -48,10 +94,13 @@ refused.
 - A **red, dashed** box is unreachable. A **dotted** one holds the place of a controller that this
   trim lacks.
 - The tables below the map give each route, and who would be cut off if each gateway failed.
+- With `--campaign`, a **timeline** below them has the plan's rows. A bar is thick and dark while the
+  update is being sent, and thin and orange while the controller restarts. Each sheet has its own
+  time scale.
 
-In those tables, in tooltips and in `--routes`, a name is put in double quotes if it contains `,`,
-`>`, `[` or `]`, or begins with `"`. Inside the quotes each `"` is doubled, and a bus's brackets go
-outside them, as in `Modem > ["CAN, rear"] > "Display, 15"""`.
+In the tables, the timeline, tooltips, `--routes` and `--plan`, a name is put in double quotes if it
+contains `,`, `>`, `[` or `]`, or begins with `"`. Inside the quotes each `"` is doubled, and a bus's
+brackets go outside them, as in `Modem > ["CAN, rear"] > "Display, 15"""`.
 
 Names may be in Hebrew or Arabic. The map is right, but a viewer may reverse that part of a written
 route, as in `[Backbone] > [bus] < gateway`.
@@ -62,6 +111,7 @@ Proved, for each trim of any network that has been read:
 - Each route, to a controller or to a bus, starts at the modem, follows real connections, and passes
   only through forwarding controllers that the trim has. No other route there crosses fewer
   gateways, and a controller or a bus lacks a route only if there is none.
+- No equally short route to that controller or bus is faster.
 - Routes that meet have come the same way, so a bus's route agrees with those of the controllers
   that it feeds.
 - A controller of the trim is classed as unreachable exactly when no route leads to it.
@@ -75,8 +125,17 @@ Proved, for each trim of any network that has been read:
 - The rectangle that a controller's box gets on its sheet depends on the listing alone, and not on
   the trim or on `--trim`.
 
-Those proofs stop at the lists, classes and rectangles. They don't cover the SVG or the text that's
-made from them, or that each title is over the right trim's map, and they don't rule out a crash.
+Proved, for each trim's plan of any campaign that has been read:
+- Its rows are for just the updates that have a route, and each follows that route.
+- No gateway, nor the modem, starts its update until every update that passes through it is done.
+- Its times are those of a second-by-second run in which no bus carries more than its speed, and each
+  update sends exactly its bytes.
+- In that run the updates take turns slowest route first, with ties in campaign order. One holds
+  bytes back only while it isn't ready, or when a bus on its route is full by the end of its turn.
+
+Those proofs stop at the lists, classes, rectangles and times. They don't cover the SVG or the text
+that's made from them, or that each title is over the right trim's map or plan, and they don't rule
+out a crash or show that a run ends.
 
 Checked before every picture is drawn: each bus has a row to itself, and no two controllers, with
 their taps, share a cell of the layout's grid. It's proved that any layout which passes also keeps
@@ -84,8 +143,8 @@ their boxes, and the lines that their taps follow, apart in pixels. That the sea
 such a layout is only tested.
 
 Only tested:
-- Reading the listing, and that `--out` doesn't overwrite one. It's proved that every save comes
-  after that check, but not that the check recognizes a listing.
+- Reading the listing and the campaign, and that `--out` doesn't overwrite either. It's proved that
+  every save comes after that check, but not that the check recognizes them.
 - The SVG. The tests read it back for random networks of up to five trims, both from the command
   itself and with a rougher layout that has more crossings. They check:
   - that each controller has its box, and where the boxes, bars, taps, dots, hops and arrows are
@@ -95,7 +154,14 @@ Only tested:
   - that the tables' text keeps to its columns, and to the sheet's leftmost 1,400 pixels
   - that each label in the key is clear of the next swatch
   - that no sheet covers another, and that `--trim` gives the same sheet as the whole page does
-- The text of `--routes`, and which of two equally short routes is taken, against the same model.
+- The text of `--routes`, and which of two equally short and fast routes is taken, against the same
+  model.
+- The text of `--plan`, with the order of its rows, its unreachable list and its total, against a
+  model that follows every second and every byte.
+- The timeline, which the tests read back: its rows, its bars against the axis's labels, that no text
+  touches another or passes 1,400 pixels, and that the rest of the sheet is unchanged.
+- That planning 150 updates takes under a second, however long they last. It takes about 0.01 seconds,
+  though a picture still has to wait for its layout.
 - That each list and route, on a sheet or in `--routes`, reads back into its names. The tests draw
   names that are full of commas, brackets, quotes and spaces.
 - How tidy the layout is. It comes from a search, which matches an exhaustive one's crossings on

@@ -12,6 +12,7 @@ python3 -c 'import xml.dom.minidom; xml.dom.minidom.parse("saved.svg")'
 test "$(grep -c 'class="sheet"' saved.svg)" = 3
 
 "$PROGRAM" "$examples/small.json" --routes --trim Base | grep -q '^Mirror  *unreachable$'
+"$PROGRAM" "$examples/wren.json" --campaign "$examples/spring.json" --plan | grep -q '^Total 0:01:33$'
 "$PROGRAM" --help | grep -q usage
 
 # A mistake in the listing leaves the old picture as it was.
