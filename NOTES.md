@@ -1,7 +1,10 @@
 # Notes
 
 ## Open questions about the spec
-None.
+- What should happen when `after` clashes with rule 10? If Lights is after Gateway, and its route
+  crosses Gateway, then each has to wait for the other. The same goes for any update that's after the
+  modem's, and for longer circles of lists and routes. No plan can keep both rule 10 and rule 12, so
+  for now the run is refused. Letting the gateway go first would take an exception to rule 10.
 
 ## Rules that must always hold
 1. A dot appears wherever a controller joins a bus, and nowhere else.
@@ -19,6 +22,7 @@ None.
 10. No gateway, nor the modem, starts its update until every update that passes through it is done.
 11. No bus carries more than its speed in any second, and each planned update sends exactly its
     bytes.
+12. No update starts until every planned update that its `after` names is done.
 
 ## Other rules
 - Both kinds of gateway that a route crosses are marked: one that has a stand-in, and more strongly,
@@ -57,6 +61,10 @@ None.
   refuses a file that it isn't allowed to read, and leaves an old file as it was if the run fails.
 - Speeds, bytes and restarts are written as plain digits, so `1000.0` and `1e3` are refused.
 - A campaign that isn't JSON is a mistake, and exits with 1, as such a listing does.
+- A circle of `after` lists alone is a mistake whichever trims are asked for. One that also takes a
+  route is a mistake only in a trim that has that route and plans all of the circle's updates. It
+  exits with 1, naming the trim and the circle, and `--trim` can still plan another trim.
+- If there are several circles, only one is named.
 - The modem's own update uses no bus, so its size makes no difference to the plan.
 - A timeline's bar shows sending from an update's start until it's sent, including any pause.
 - Each part of a bar is at least 3 pixels wide, even the modem's sending, which takes no time. So the
