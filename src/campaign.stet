@@ -8,7 +8,12 @@ const max_amount = 1_000_000_000_000
 pub type ByteCount = Int where 1 <= it <= max_amount
 pub type Restart = Int where 0 <= it <= max_amount  // in seconds
 
-pub data Update { controller: ControllerId, bytes: ByteCount, restart: Restart }
+pub data Update {
+  controller: ControllerId,
+  bytes: ByteCount,
+  restart: Restart,
+  after: List<ControllerId> = [],  // whose updates have to be done first, where they're planned
+}
 
 type ListedUpdates = List<ListedUpdate> where it.size > 0, "needs at least one update"
 

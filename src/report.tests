@@ -43,7 +43,7 @@ fn route_column(line: Str) -> Str? { line.cut_text(" gateway").1?.trim_prefix("s
 test "a plan's text has each row, with its slowest bus, whatever is in the names" (seed: Int) {
   car = samples.with_speeds(samples.with_odd_names(samples.random_lineup(seed), seed), seed)
   (model, updates) = (Model(car, 0), samples.random_campaign(car, seed))
-  timed = stopwatch.time(model, updates)
+  timed = stopwatch.time(model, updates) else panic("only `after` can stall a plan")
   var lines: List<Text> = ["Lineup: T0", "Controller Start Sent Done Slowest bus"]
   for row in timed {
     route = model.route(row.controller) else panic("it was sent")

@@ -111,6 +111,20 @@ pub fn random_campaign(car: Car, seed: Int) -> List<Update> {
   })
 }
 
+// The same updates, with some put after others. The lists never go round in a circle by themselves,
+// but may put an update after a gateway on its route.
+pub fn with_after(updates: [Update], seed: Int) -> List<Update> {
+  var rng = random.new(seed), earlier = List<Size>(), ordered = copy updates
+  share = [0.15, 0.4, 0.9][rng.below(3)]
+  for edit update in ordered {
+    if rng.chance(share) { update.after = rng.sample(earlier, rng.between(1, 3)) }
+    earlier.push(update.controller)
+  }
+
+  rng.shuffle(edit ordered)
+  ordered
+}
+
 const name_parts: List<Text> = [
   ",",
   ", ",

@@ -1,7 +1,8 @@
 // Works out when each update starts, is sent and is done.
 part schedule_proofs
 
-import ./car { Car, ControllerId }
+import ./campaign { Update }
+import ./car { Car }
 import ./traffic { Job, is_out_of_room, overloads_no_bus, repeats_no_bus }
 
 // In seconds from the start of the campaign.
@@ -27,6 +28,11 @@ pub spec fn passes_through(job: Job, controller: Int) -> Bool {
   any hop in job.route { hop.sender == controller }
 }
 
+// The job isn't ready until the other is done.
+pub spec fn awaits(job: Job, other: Job) -> Bool {
+  passes_through(other, job.update.controller) or job.update.after.has(other.update.controller)
+}
+
 // The modem's own update takes no time, and is counted in the second that it starts.
 pub spec fn last_second(job: Job, times: Times) -> Int {
   if job.route.size == 0 { times.start } else { times.sent - 1 }
@@ -45,9 +51,9 @@ pub spec fn has_times(job: Job, times: Times, history: History, at: Int) -> Bool
 }
 
 pub spec fn is_waiting(jobs: [Job], times: [Times], at: Int, second: Int) -> Bool {
-  0 <= at < jobs.size and times.size == jobs.size and any other in 0..jobs.size {
-    passes_through(jobs[other], jobs[at].update.controller) and times[other].done > second
-  }
+  0 <= at < jobs.size
+    and times.size == jobs.size
+    and any other in 0..jobs.size { awaits(jobs[at], jobs[other]) and times[other].done > second }
 }
 
 // No bus is ever overloaded. Each job sends exactly its bytes, and none while it should be waiting.
@@ -79,16 +85,14 @@ pub fn run(car: Car, jobs: [Job]) -> List<Times> {
   claim result.size == jobs.size
   claim follows_rules(car, jobs, result)
 
-  // No controller starts its update until all those that pass through it are done.
+  // No job starts until all those that it awaits are done.
   claim every at, job in jobs {
     every other in 0..jobs.size {
-      if passes_through(jobs[other], job.update.controller) {
-        result[other].done <= result[at].start
-      }
+      if awaits(job, jobs[other]) { result[other].done <= result[at].start }
     }
   }
 
-  awaited = jobs.map(job => passing_through(jobs, job.update.controller))
+  awaited = jobs.map(job => awaited_by(jobs, job.update))
   var progress = jobs.map(job => Progress { left: job.update.bytes }), now = 0
   spec var history = History { seconds: [] }
   proof starts_fair(car, jobs, progress, history)
@@ -120,12 +124,13 @@ pub fn run(car: Car, jobs: [Job]) -> List<Times> {
   times
 }
 
-// The positions of the jobs that this controller passes on. The modem sends each route's first hop,
-// so for it that's all but its own.
-fn passing_through(jobs: [Job], controller: ControllerId) -> List<Size> {
-  List<Size>
-    .filled_by(jobs.size, at => at)
-    .filter(at => jobs[at].route.any(hop => hop.sender == controller))
+// The positions of the jobs that this update is after, or that its controller passes on. The modem
+// sends each route's first hop, so for it that's all but its own.
+fn awaited_by(jobs: [Job], update: Update) -> List<Size> {
+  List<Size>.filled_by(jobs.size, at => at).filter(at => {
+    update.after.has(jobs[at].update.controller)
+      or jobs[at].route.any(hop => hop.sender == update.controller)
+  })
 }
 
 // What each job has left to send, or 0 if it still awaits another.

@@ -1,4 +1,3 @@
-import ./campaign { Update }
 import ./car { Speed }
 import ./routes
 import ./samples

@@ -21,10 +21,10 @@ proof fn bytes_add_up(history: History, rates: List<Size>, seconds: Int, at: Int
   if seconds > 0 { bytes_add_up(history, rates, seconds - 1, at) }
 }
 
-// In this second, some job that passes through this one's controller isn't done.
+// In this second, some job that this one awaits isn't done.
 spec fn is_held(jobs: [Job], progress: [Progress], at: Int, second: Int) -> Bool {
   0 <= at < jobs.size and progress.size == jobs.size and any other in 0..jobs.size {
-    passes_through(jobs[other], jobs[at].update.controller)
+    awaits(jobs[at], jobs[other])
       and (progress[other].left > 0 or progress[other].times.done > second)
   }
 }

@@ -7,14 +7,18 @@ pub data Timed { controller: Size, start: Int, sent: Int, done: Int }
 
 data Transfer { update: Update, route: List<Leg>, left: Int, start: Int? = none, sent: Int? = none }
 
-// Returns the updates that are carried out, by start and then in campaign order.
-pub fn time(model: Model, updates: [Update]) -> List<Timed> {
+// Returns the updates that are carried out, by start and then in campaign order, or none if some of
+// them would wait forever.
+pub fn time(model: Model, updates: [Update]) -> List<Timed>? {
   var transfers = updates.filter_map(update => {
     some(Transfer { update, route: try model.route(update.controller), left: update.bytes })
   })
 
+  // One at a time and a byte a second, they'd all be done by then.
+  limit = updates.sum(update => update.bytes + update.restart)
   var second = 0
   while transfers.any(transfer => transfer.sent is none) {
+    if second > limit { return none }
     pass_second(model, edit transfers, second)
     second += 1
   }
@@ -28,14 +32,16 @@ pub fn time(model: Model, updates: [Update]) -> List<Timed> {
   timed.sorted_by(row => row.start)
 }
 
-fn is_ready(model: Model, transfers: [Transfer], id: Size, second: Int) -> Bool {
+fn is_ready(model: Model, transfers: [Transfer], update: Update, second: Int) -> Bool {
+  id = update.controller
   transfers.all(other => {
-    is_awaited = if id == model.car.modem {
+    is_passed_on = if id == model.car.modem {
       other.update.controller != id
     } else {
       other.route.any(leg => leg.sender == id)
     }
 
+    is_awaited = is_passed_on or update.after.has(other.update.controller)
     not is_awaited or (other.sent is some(sent) and sent + other.update.restart <= second)
   })
 }
@@ -44,7 +50,7 @@ fn pass_second(model: Model, edit transfers: [Transfer], second: Int) {
   turns = List<Size>
     .filled_by(transfers.size, at => at)
     .filter(at => transfers[at].sent is none)
-    .filter(at => is_ready(model, transfers, transfers[at].update.controller, second))
+    .filter(at => is_ready(model, transfers, transfers[at].update, second))
     .sorted_by(at => (model.speed(transfers[at].route) else 0, at))
   var carried = List.filled(model.car.buses.size, 0)
   for at in turns {
