@@ -1,6 +1,8 @@
 // Plans a campaign for one trim.
 import ./campaign { Update }
 import ./car { Car, ControllerId, TrimId }
+import ./circles
+import ./listing { Mistake }
 import ./routes
 import ./schedule { Times }
 import ./traffic { Job }
@@ -24,29 +26,38 @@ pub spec fn take_turns(car: Car, rows: [Row]) -> Bool {
     }
 }
 
+// Fails if `after` has a gateway go before an update that passes through it, even indirectly.
 pub fn Plan.new(car: Car, trim: TrimId, updates: [Update]) -> Plan {
   // The rows are for just those updates that have a route on this trim's map, and follow it.
-  claim every row in result.rows {
-    updates.get(row.position) == row.job.update
-      and routes.find(car, trim).to_controller.get(row.job.update.controller) is some(some(route))
-      and route == row.job.route
-  }
-
-  claim every position, update in updates {
-    if routes.find(car, trim).to_controller.get(update.controller) is some(some(_)) {
-      any row in result.rows { row.position == position }
+  claim if succeeds {
+    every row in result.rows {
+      updates.get(row.position) == row.job.update
+        and routes.find(car, trim).to_controller.get(row.job.update.controller) is some(some(route))
+        and route == row.job.route
     }
   }
 
-  claim any turns: List<Row> {
-    is_permutation(turns, result.rows) and take_turns(car, turns)
+  claim if succeeds {
+    every position, update in updates {
+      if routes.find(car, trim).to_controller.get(update.controller) is some(some(_)) {
+        any row in result.rows { row.position == position }
+      }
+    }
+  }
+
+  claim if succeeds {
+    any turns: List<Row> {
+      is_permutation(turns, result.rows) and take_turns(car, turns)
+    }
   }
 
   // No gateway, nor the modem, starts its update while another still depends on it.
-  claim every gateway in result.rows {
-    every row in result.rows {
-      if schedule.passes_through(row.job, gateway.job.update.controller) {
-        row.times.done <= gateway.times.start
+  claim if succeeds {
+    every gateway in result.rows {
+      every row in result.rows {
+        if schedule.passes_through(row.job, gateway.job.update.controller) {
+          row.times.done <= gateway.times.start
+        }
       }
     }
   }
@@ -80,7 +91,11 @@ pub fn Plan.new(car: Car, trim: TrimId, updates: [Update]) -> Plan {
 
   rows.sort_by(row => (routes.speed(car, row.job.route), row.position))
   jobs = rows.map(row => row.job)
-  times = schedule.run(car, jobs)
+  times = schedule.run(car, jobs) catch deadlock {
+    waits = circles.describe(car, deadlock.circle)
+    fail Mistake { message: "in the trim \"{car.trims[trim]}\", updates wait in a circle: {waits}" }
+  }
+
   timed = List.filled_by(rows.size, at => Row { ..rows[at], times: times[at] })
   prove timed.map(row => row.job) == jobs and timed.map(row => row.times) == times
   prove take_turns(car, timed)

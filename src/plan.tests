@@ -22,12 +22,40 @@ fn check_plan(car: Car, trim: TrimId, updates: [Update]) {
   model = Model(car, trim)
   expected = stopwatch.time(model, updates) else {
     expect updates.any(update => not update.after.is_empty())
+    check_refusal(model, updates, refusal(car, trim, updates))
     return
   }
 
   plan = Plan(car, trim, updates)
   expect timed(plan) == expected and plan.total() == stopwatch.total(expected)
   expect plan.unreachable == stopwatch.unreachable(model, updates)
+}
+
+fn refusal(car: Car, trim: TrimId, updates: [Update]) -> Text {
+  _ = Plan(car, trim, updates) catch mistake { return mistake.message }
+  "no mistake"
+}
+
+// The message goes once round a circle of planned updates, and each wait that it gives is real.
+fn check_refusal(model: Model, updates: [Update], message: Str) {
+  (_, some(words)) = message.cut_text("in a circle: ") else panic("it's refused")
+  parts = words.split('"').list()
+  circle = List.filled_by(parts.size / 2, at => {
+    updates.first_where(update => model.name(update.controller) == parts[2 * at + 1])
+      else panic("it has an update")
+  })
+
+  expect circle.size > 2 and circle.first() == circle.last()
+  expect Set.of(circle.map(update => update.controller)).size == circle.size - 1
+  for at in 1..circle.size {
+    (waiting, next) = (circle[at - 1], circle[at].controller)
+    route = model.route(next) else panic("it's planned")
+    if parts[2 * at].ends_with(" is after ") {
+      expect waiting.after.has(next)
+    } else {
+      expect route.any(leg => leg.sender == waiting.controller)
+    }
+  }
 }
 
 test "any plan is the one that comes of following every second" (seed: Int) {
@@ -79,6 +107,37 @@ test "one that's after an update that's left out waits neither for it nor for wh
   ]
   expect timed(Plan(car, 0, updates)) == [
     Timed { controller: radio, start: 0, sent: 1, done: 1 },
+    Timed { controller: lights, start: 1, sent: 2, done: 2 },
+  ]
+}
+
+test "an update can't be after a gateway on its route, or after the modem" {
+  car = Car { ..samples.sketch("0 01* 12* 2"), speeds: some([10, 10, 10]) }
+  sender = each(0, 1, 2)
+  expect refusal(car, 0, [ten_bytes(3, after: [sender]), ten_bytes(sender)])
+    == `in the trim "T0", updates wait in a circle: `
+      + "\"C3\" is after \"C{sender}\", which passes on the update for \"C3\""
+}
+
+test "nor can two updates each be after the other's gateway" {
+  car = Car { ..samples.sketch("0 01* 02* 1 2 0"), speeds: some([10, 10, 10]) }
+  updates = [
+    ten_bytes(5, after: [3]),
+    ten_bytes(3, after: [2]),
+    ten_bytes(4, after: [1]),
+    ten_bytes(1),
+    ten_bytes(2),
+  ]
+  expect refusal(car, 0, updates)
+    == `in the trim "T0", updates wait in a circle: "C3" is after "C2", which passes on the update `
+      + `for "C4", which is after "C1", which passes on the update for "C3"`
+}
+
+test "but one can be after a gateway that its route doesn't cross" {
+  car = Car { ..samples.sketch("0 01* 01* 1"), speeds: some([10, 10]) }
+  (backup, lights) = (2, 3)
+  expect timed(Plan(car, 0, [ten_bytes(lights, after: [backup]), ten_bytes(backup)])) == [
+    Timed { controller: backup, start: 0, sent: 1, done: 1 },
     Timed { controller: lights, start: 1, sent: 2, done: 2 },
   ]
 }

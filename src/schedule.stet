@@ -3,10 +3,14 @@ part schedule_proofs
 
 import ./campaign { Update }
 import ./car { Car }
+import ./circles
 import ./traffic { Job, is_out_of_room, overloads_no_bus, repeats_no_bus }
 
 // In seconds from the start of the campaign.
 pub data Times { start: Int = 0, sent: Int = 0, done: Int = 0 }
+
+// Each of these awaits the next, and the last awaits the first, so none of them can start.
+pub data Deadlock { circle: List<Update> }
 
 // The times are those of the bytes so far, and so are final once there are none left.
 data Progress { left: Size, times: Times = Times {} }
@@ -82,13 +86,16 @@ pub spec fn follows_rules(car: Car, jobs: [Job], times: [Times]) -> Bool {
 // shared out alike, so there are at most three passes for each job, however long it takes.
 pub fn run(car: Car, jobs: [Job]) -> List<Times> {
   proved require every job in jobs { repeats_no_bus(job.route) }
-  claim result.size == jobs.size
-  claim follows_rules(car, jobs, result)
+  claim if succeeds {
+    result.size == jobs.size and follows_rules(car, jobs, result)
+  }
 
   // No job starts until all those that it awaits are done.
-  claim every at, job in jobs {
-    every other in 0..jobs.size {
-      if awaits(job, jobs[other]) { result[other].done <= result[at].start }
+  claim if succeeds {
+    every at, job in jobs {
+      every other in 0..jobs.size {
+        if awaits(job, jobs[other]) { result[other].done <= result[at].start }
+      }
     }
   }
 
@@ -106,7 +113,11 @@ pub fn run(car: Car, jobs: [Job]) -> List<Times> {
     }
 
     rates = traffic.share(car, jobs, wanted)
-    seconds = steady_seconds(progress, rates, now)
+    seconds = steady_seconds(progress, rates, now) else {
+      circle = circles.find(awaited) else panic("each unsent job awaits another")
+      fail Deadlock { circle: circle.map(at => jobs[at].update) }
+    }
+
     next = List.filled_by(
       jobs.size,
       at => after_sending(jobs[at], progress[at], rates[at], now, seconds),
@@ -140,12 +151,14 @@ fn ready_bytes(awaited: [List<Size>], progress: [Progress], now: Int) -> List<Si
   })
 }
 
-// The rates hold until a job has too few bytes left to keep up its own, or a restart ends.
-fn steady_seconds(progress: [Progress], rates: [Size], now: Int) -> Int {
+// The rates hold until a job has too few bytes left to keep up its own, or a restart ends. Returns
+// none if they'd hold forever, since nothing is being sent or restarting.
+fn steady_seconds(progress: [Progress], rates: [Size], now: Int) -> Int? {
   proved require rates.size == progress.size
   proved require every at, rate in rates { rate <= progress[at].left }
-  claim result >= 1
-  claim every at, of_job in progress { is_steady(of_job, rates[at], now, result) }
+  claim if result is some(seconds) {
+    seconds >= 1 and every at, of_job in progress { is_steady(of_job, rates[at], now, seconds) }
+  }
 
   var changes = List<Int>()
   for at, of_job in progress {
@@ -162,7 +175,7 @@ fn steady_seconds(progress: [Progress], rates: [Size], now: Int) -> Int {
     }
   }
 
-  changes.min() else panic("routes form a tree, so some job awaits no unsent one")
+  changes.min()
 }
 
 fn after_sending(job: Job, before: Progress, rate: Size, now: Int, seconds: Int) -> Progress {
