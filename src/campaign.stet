@@ -18,7 +18,13 @@ pub data Update {
 type ListedUpdates = List<ListedUpdate> where it.size > 0, "needs at least one update"
 
 data Campaign is Json { updates: ListedUpdates }
-data ListedUpdate is Json { controller: Name, bytes: ByteCount, restart: Restart = 0 }
+
+data ListedUpdate is Json {
+  controller: Name,
+  bytes: ByteCount,
+  restart: Restart = 0,
+  after: List<Name> = [],
+}
 
 pub fn parse(car: Car, source: [u8]) -> List<Update> {
   if car.speeds is none {
@@ -30,13 +36,34 @@ pub fn parse(car: Car, source: [u8]) -> List<Update> {
   }
 
   listed = campaign.updates
-  ids = Names("controller", car.controllers.map(controller => controller.name))
-    .find_each(listed.map(update => update.controller), "the campaign")
+  names = Names("controller", car.controllers.map(controller => controller.name))
+  ids = names.find_each(listed.map(update => update.controller), "the campaign")
   List.filled_by(listed.size, at => Update {
     controller: ids[at],
     bytes: listed[at].bytes,
     restart: listed[at].restart,
+    after: after_of(listed[at], ids[at], names, ids),
   })
+}
+
+fn after_of(
+  update: ListedUpdate,
+  own: ControllerId,
+  names: Names,
+  updated: [ControllerId],
+) -> List<ControllerId> {
+  user = "the \"after\" of \"{update.controller}\""
+  after = names.find_each(update.after, user)
+  for at, id in after {
+    if id == own { fail Mistake { message: "{user} names its own controller" } }
+    if not updated.has(id) {
+      fail Mistake {
+        message: "{user} names the controller \"{update.after[at]}\", which has no update",
+      }
+    }
+  }
+
+  after
 }
 
 // Whether someone meant this as a campaign, even if `parse` would find a mistake in it.

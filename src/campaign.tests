@@ -55,3 +55,28 @@ test "a campaign needs an update, and a listing that has speeds" {
     message: `the listing has no "speeds", which a campaign needs`,
   }
 }
+
+// Reads that campaign with an `after` for the first update, or the second.
+fn gateway_after(list: Str) -> List<Update> { parse_with("30", "30, \"after\": {list}") }
+fn lights_after(list: Str) -> List<Update> { parse_with("60", "60, \"after\": {list}") }
+
+test "`after` may name an earlier or a later update, or none, and its names match as in a listing" {
+  expect gateway_after(`[" LIGHTS"]`).map(update => update.after) == [[3], []]
+  expect lights_after(`["gateway"]`).map(update => update.after) == [[], [2]]
+  expect lights_after("[]") == parse_with("60", "60")
+}
+
+test "a name in `after` can't be unknown, without an update, repeated or the update's own" {
+  (list, problem) = each(
+    (`["Gateway", "Horn"]`, `names the controller "Horn", which isn't listed`),
+    (`["Gateway", "Door"]`, `names the controller "Door", which has no update`),
+    (`["Gateway", "gateway"]`, `names the controller "gateway" twice`),
+    (`["Gateway", "LIGHTS"]`, "names its own controller"),
+  )
+  expect lights_after(list) fails Mistake { message: `the "after" of "Lights" ` + problem }
+}
+
+test "`after` has to be a list of names" {
+  expect mistake_with("60", "60, \"after\": {each(`"Gateway"`, "null", "[2]", `[" "]`)}")
+    .starts_with(`in the campaign: "updates[1].after`)
+}

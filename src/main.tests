@@ -681,3 +681,221 @@ test "with --campaign, each sheet gains a timeline below its tables, and is othe
     ]
   })
 }
+
+const electric = """
+  \{"model": "Wren", "modem": "Modem",
+   "buses": ["Backbone", "Drive CAN", "Body CAN"],
+   "speeds": \{"Backbone": 1000, "Drive CAN": 100, "Body CAN": 50},
+   "controllers": [
+    \{"name": "Modem", "buses": ["Backbone"]},
+    \{"name": "Display", "buses": ["Backbone"]},
+    \{"name": "Gateway", "buses": ["Backbone", "Drive CAN", "Body CAN"], "forwards": true},
+    \{"name": "Battery manager", "buses": ["Drive CAN"]},
+    \{"name": "Charger", "buses": ["Drive CAN"]},
+    \{"name": "Motor", "buses": ["Drive CAN"]},
+    \{"name": "Lights", "buses": ["Body CAN"]}]}
+  """
+
+test "an update waits for one that it's after, restart included" with scenarios {
+  updates = """
+    \{"updates": [
+      \{"controller": "Charger", "bytes": 3000, "restart": 5, "after": ["Battery manager"]},
+      \{"controller": "Battery manager", "bytes": 2000, "restart": 15}]}
+    """
+  check_plan(electric, updates, """
+    Wren: Standard
+    Controller       Start    Sent     Done     Slowest bus
+    Battery manager  0:00:00  0:00:20  0:00:35  [Drive CAN]
+    Charger          0:00:35  0:01:05  0:01:10  [Drive CAN]
+    Total 0:01:10
+
+    """)
+}
+
+test "one may be after several, and others use its bus meanwhile" with scenarios {
+  updates = """
+    \{"updates": [
+      \{"controller": "Charger", "bytes": 500, "restart": 2, "after": [" battery  MANAGER", "Lights"]},
+      \{"controller": "Battery manager", "bytes": 1000, "restart": 4},
+      \{"controller": "Motor", "bytes": 2500, "after": []},
+      \{"controller": "Lights", "bytes": 400, "restart": 12},
+      \{"controller": "Display", "bytes": 1800, "restart": 3, "after": ["Charger"]}]}
+    """
+  check_plan(electric, updates, """
+    Wren: Standard
+    Controller       Start    Sent     Done     Slowest bus
+    Battery manager  0:00:00  0:00:10  0:00:14  [Drive CAN]
+    Lights           0:00:00  0:00:08  0:00:20  [Body CAN]
+    Motor            0:00:10  0:00:40  0:00:40  [Drive CAN]
+    Charger          0:00:20  0:00:25  0:00:27  [Drive CAN]
+    Display          0:00:27  0:00:29  0:00:32  [Backbone]
+    Total 0:00:40
+
+    """)
+}
+
+test "a gateway or the modem waits for its `after` as well as for what it passes on"
+    with scenarios {
+  updates = """
+    \{"updates": [
+      \{"controller": "Modem", "bytes": 5000, "restart": 60, "after": ["Lights"]},
+      \{"controller": "Gateway", "bytes": 2000, "restart": 30, "after": ["Display"]},
+      \{"controller": "Display", "bytes": 9500, "restart": 45},
+      \{"controller": "Lights", "bytes": 500, "restart": 5},
+      \{"controller": "Motor", "bytes": 100, "restart": 1, "after": ["Lights"]}]}
+    """
+  check_plan(electric, updates, """
+    Wren: Standard
+    Controller  Start    Sent     Done     Slowest bus
+    Display     0:00:00  0:00:10  0:00:55  [Backbone]
+    Lights      0:00:00  0:00:10  0:00:15  [Body CAN]
+    Motor       0:00:15  0:00:16  0:00:17  [Drive CAN]
+    Gateway     0:00:55  0:00:57  0:01:27  [Backbone]
+    Modem       0:01:27  0:01:27  0:02:27  modem
+    Total 0:02:27
+
+    """)
+}
+
+test "once it's ready, a slower route takes its turn ahead of one under way" with scenarios {
+  source = """
+    \{"model": "Wren", "modem": "Modem",
+     "buses": ["Backbone", "Body CAN"],
+     "speeds": \{"Backbone": 3, "Body CAN": 1},
+     "controllers": [
+      \{"name": "Modem", "buses": ["Backbone"]},
+      \{"name": "Gateway", "buses": ["Backbone", "Body CAN"], "forwards": true},
+      \{"name": "Display", "buses": ["Backbone"]},
+      \{"name": "Radio", "buses": ["Backbone"]},
+      \{"name": "Lights", "buses": ["Body CAN"]}]}
+    """
+  updates = """
+    \{"updates": [
+      \{"controller": "Radio", "bytes": 3, "restart": 3},
+      \{"controller": "Lights", "bytes": 2, "after": ["Radio"]},
+      \{"controller": "Display", "bytes": 30}]}
+    """
+  check_plan(source, updates, """
+    Wren: Standard
+    Controller  Start    Sent     Done     Slowest bus
+    Radio       0:00:00  0:00:01  0:00:04  [Backbone]
+    Display     0:00:01  0:00:12  0:00:12  [Backbone]
+    Lights      0:00:04  0:00:06  0:00:06  [Body CAN]
+    Total 0:00:12
+
+    """)
+}
+
+const two_trims = """
+  \{"model": "Wren", "modem": "Modem", "trims": ["Base", "Plus"],
+   "buses": ["Backbone", "Roof LIN"],
+   "speeds": \{"Backbone": 100, "Roof LIN": 10},
+   "controllers": [
+    \{"name": "Modem", "buses": ["Backbone"]},
+    \{"name": "Display", "buses": ["Backbone"]},
+    \{"name": "Amplifier", "buses": ["Backbone"], "trims": ["Plus"]},
+    \{"name": "Radio", "buses": ["Backbone"]},
+    \{"name": "Roof", "buses": ["Backbone", "Roof LIN"], "forwards": true, "trims": ["Plus"]},
+    \{"name": "Sensor, rain", "buses": ["Roof LIN"]},
+    \{"name": "Wipers", "buses": ["Backbone"]}]}
+  """
+
+test "an update that a trim leaves out holds up none that are after it" with scenarios {
+  updates = """
+    \{"updates": [
+      \{"controller": "Display", "bytes": 300, "restart": 1, "after": ["Amplifier"]},
+      \{"controller": "Amplifier", "bytes": 200, "restart": 3, "after": ["Radio"]},
+      \{"controller": "Radio", "bytes": 450, "restart": 10},
+      \{"controller": "Wipers", "bytes": 100, "after": ["Sensor, rain"]},
+      \{"controller": "Sensor, rain", "bytes": 50, "restart": 20}]}
+    """
+  check_plan(two_trims, updates, """
+    Wren: Base
+    Controller  Start    Sent     Done     Slowest bus
+    Display     0:00:00  0:00:03  0:00:04  [Backbone]
+    Radio       0:00:03  0:00:08  0:00:18  [Backbone]
+    Wipers      0:00:07  0:00:09  0:00:09  [Backbone]
+    Unreachable: "Sensor, rain"
+    Total 0:00:18
+
+    Wren: Plus
+    Controller      Start    Sent     Done     Slowest bus
+    Radio           0:00:00  0:00:05  0:00:15  [Backbone]
+    "Sensor, rain"  0:00:00  0:00:05  0:00:25  [Roof LIN]
+    Amplifier       0:00:15  0:00:17  0:00:20  [Backbone]
+    Display         0:00:20  0:00:23  0:00:24  [Backbone]
+    Wipers          0:00:25  0:00:26  0:00:26  [Backbone]
+    Total 0:00:26
+
+    """)
+}
+
+fn check_mistake(source: Str, updates: Str, options: Str, message: Str) {
+  with_campaign(source, updates, () => {
+    check_failure("car.json --campaign spring.json {options}", 1, message)
+  })
+}
+
+test "an update can't be after a controller that has no update" with scenarios {
+  updates = """
+    \{"updates": [
+      \{"controller": "Charger", "bytes": 3000, "restart": 5, "after": ["Battery manager"]},
+      \{"controller": "Motor", "bytes": 2000}]}
+    """
+  check_mistake(
+    electric,
+    updates,
+    "--plan",
+    `the "after" of "Charger" names the controller "Battery manager", which has no update`,
+  )
+}
+
+test "nor can it be after itself" with scenarios {
+  updates = """
+    \{"updates": [
+      \{"controller": "Motor", "bytes": 2000},
+      \{"controller": "Charger", "bytes": 3000, "restart": 5, "after": ["Motor", "Charger"]}]}
+    """
+  check_mistake(electric, updates, "--plan", `the "after" of "Charger" names its own controller`)
+}
+
+test "a clash with a gateway's wait is a mistake only in the trims that have it" with scenarios {
+  updates = """
+    \{"updates": [
+      \{"controller": "Sensor, rain", "bytes": 50, "after": ["Roof"]},
+      \{"controller": "Roof", "bytes": 100}]}
+    """
+  message = `in the trim "Plus", updates wait in a circle: `
+    + `"Sensor, rain" is after "Roof", which passes on the update for "Sensor, rain"`
+  with_campaign(two_trims, updates, () => {
+    for options in ["--plan", "--plan --trim Plus", "", "--out out"] {
+      check_failure("car.json --campaign spring.json {options}", 1, message)
+    }
+
+    expect read_file("out") is none
+    expect run_command("car.json --campaign spring.json --plan --trim Base") == CommandResult {
+      stdout: """
+        Wren: Base
+        Controller  Start  Sent  Done  Slowest bus
+        Unreachable: "Sensor, rain"
+        Total 0:00:00
+
+        """,
+    }
+  })
+}
+
+test "the timeline shows the times that `after` leads to" with scenarios {
+  updates = """
+    \{"updates": [
+      \{"controller": "Charger", "bytes": 3000, "restart": 5, "after": ["Battery manager"]},
+      \{"controller": "Battery manager", "bytes": 2000, "restart": 15}]}
+    """
+  with_campaign(electric, updates, () => {
+    picture = run_command("car.json --campaign spring.json").stdout
+    expect svg.groups(picture, "update").map(group => svg.texts(group)) == [
+      ["Battery manager", "0:00:00", "0:00:20", "0:00:35"],
+      ["Charger", "0:00:35", "0:01:05", "0:01:10"],
+    ]
+  })
+}
