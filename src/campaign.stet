@@ -1,6 +1,7 @@
 // Reads the JSON file in which the update group lists the updates of a campaign.
 import json { Json }
 import ./car { Car, ControllerId }
+import ./circles
 import ./listing { Mistake, Name, Names }
 
 const max_amount = 1_000_000_000_000
@@ -38,12 +39,23 @@ pub fn parse(car: Car, source: [u8]) -> List<Update> {
   listed = campaign.updates
   names = Names("controller", car.controllers.map(controller => controller.name))
   ids = names.find_each(listed.map(update => update.controller), "the campaign")
-  List.filled_by(listed.size, at => Update {
+  updates = List.filled_by(listed.size, at => Update {
     controller: ids[at],
     bytes: listed[at].bytes,
     restart: listed[at].restart,
     after: after_of(listed[at], ids[at], names, ids),
   })
+
+  awaited = updates.map(update => {
+    update.after.map(id => Size(ids.find(id) else panic("it has an update")))
+  })
+
+  if circles.find(awaited) is some(circle) {
+    waits = circles.describe(car, circle.map(at => updates[at]))
+    fail Mistake { message: "the \"after\" lists go round in a circle: {waits}" }
+  }
+
+  updates
 }
 
 fn after_of(

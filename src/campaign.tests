@@ -80,3 +80,25 @@ test "`after` has to be a list of names" {
   expect mistake_with("60", "60, \"after\": {each(`"Gateway"`, "null", "[2]", `[" "]`)}")
     .starts_with(`in the campaign: "updates[1].after`)
 }
+
+// Takes the list of each controller's update, in a car whose controllers are C0, C1 and so on.
+fn parse_lists(lists: [List<Size>]) -> List<Update> {
+  car = samples.with_speeds(samples.sketch("0 ".repeat(lists.size)), 0)
+  updates = List.filled_by(lists.size, id => {
+    after = json.encode(lists[id].map(other => "C{other}"))
+    "\{\"controller\": \"C{id}\", \"bytes\": 1, \"after\": {after}}"
+  })
+
+  parse(car, "\{\"updates\": [{updates.join(", ")}]}")
+}
+
+test "a circle is refused, and named without the updates that lead into it or out of it" {
+  expect parse_lists([[2], [], [1, 3], [2]]) fails Mistake {
+    message: `the "after" lists go round in a circle: "C2" is after "C3", which is after "C2"`,
+  }
+}
+
+test "lists that part and meet again aren't a circle" {
+  lists: List<List<Size>> = [[1, 2], [3], [3, 1], []]
+  expect parse_lists(lists).map(update => update.after) == lists
+}

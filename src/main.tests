@@ -859,6 +859,19 @@ test "nor can it be after itself" with scenarios {
   check_mistake(electric, updates, "--plan", `the "after" of "Charger" names its own controller`)
 }
 
+test "a circle is a mistake even in a trim that lacks part of it" with scenarios {
+  updates = """
+    \{"updates": [
+      \{"controller": "Display", "bytes": 300, "restart": 1, "after": ["Amplifier"]},
+      \{"controller": "Amplifier", "bytes": 200, "restart": 3, "after": ["Radio"]},
+      \{"controller": "Radio", "bytes": 450, "restart": 10, "after": ["Display"]},
+      \{"controller": "Wipers", "bytes": 100}]}
+    """
+  message = `the "after" lists go round in a circle: `
+    + `"Display" is after "Amplifier", which is after "Radio", which is after "Display"`
+  check_mistake(two_trims, updates, each("--plan --trim Base", "--plan", "--trim Base"), message)
+}
+
 test "a clash with a gateway's wait is a mistake only in the trims that have it" with scenarios {
   updates = """
     \{"updates": [
