@@ -1,5 +1,6 @@
 #!/usr/bin/env python3
-# Plans long campaigns of 150 updates, each in under a second, and draws the longest.
+# Plans long campaigns of 150 updates, each in under a second, and draws the longest. Also
+# refuses the longest circle.
 import json
 import os
 import random
@@ -9,6 +10,7 @@ from xml.etree import ElementTree
 
 SVG = "{http://www.w3.org/2000/svg}"
 MOST = 10**12
+COMMAND = [os.environ["PROGRAM"], "car.json", "--campaign", "campaign.json"]
 
 
 def cpu_seconds():
@@ -17,8 +19,7 @@ def cpu_seconds():
 
 
 def run(*options):
-    command = [os.environ["PROGRAM"], "car.json", "--campaign", "campaign.json", *options]
-    return subprocess.check_output(command, text=True)
+    return subprocess.check_output([*COMMAND, *options], text=True)
 
 
 def seconds_in(clock):
@@ -26,8 +27,8 @@ def seconds_in(clock):
     return hours * 3600 + minutes * 60 + seconds
 
 
-# Every controller forwards and is updated, and the first is the modem. Returns the total.
-def plan(speeds, wiring, sizes, restarts):
+# Every controller forwards and is updated, and the first is the modem.
+def write_files(speeds, wiring, sizes, restarts, afters):
     listing = {
         "model": "Large",
         "modem": "ECU0",
@@ -42,9 +43,15 @@ def plan(speeds, wiring, sizes, restarts):
         {"controller": f"ECU{number}", "bytes": sizes[number], "restart": restarts[number]}
         for number in range(len(wiring))
     ]
+    for update, after in zip(updates, afters):
+        update["after"] = [f"ECU{number}" for number in after]
     Path("car.json").write_text(json.dumps(listing))
     Path("campaign.json").write_text(json.dumps({"updates": updates}))
 
+
+# Returns the total.
+def plan(speeds, wiring, sizes, restarts, afters=()):
+    write_files(speeds, wiring, sizes, restarts, afters)
     before = cpu_seconds()
     _title, _headings, *rows, total = run("--plan").splitlines()
     assert cpu_seconds() - before < 1
@@ -61,6 +68,18 @@ rng = random.Random(1)
 # One bus is kept full until the last byte.
 sizes = amounts()
 assert plan([7], [[0]] * 150, sizes, [0] * 150) == (sum(sizes[1:]) + 6) // 7
+
+# Each update is after all that follow it, so they go one at a time and the modem's comes last.
+restarts = amounts()
+afters = [range(number + 1, 150) for number in range(150)]
+one_by_one = sum((size + 6) // 7 for size in sizes[1:]) + sum(restarts)
+assert plan([7], [[0]] * 150, sizes, restarts, afters) == one_by_one
+
+# A circle of all 150 is named in full.
+write_files([7], [[0]] * 150, sizes, restarts, [[(number + 1) % 150] for number in range(150)])
+refused = subprocess.run([*COMMAND, "--plan"], capture_output=True, text=True)
+assert refused.returncode == 1 and refused.stdout == ""
+assert all(f'"ECU{number}"' in refused.stderr for number in range(150))
 
 # Half of the updates send at once, each on its own bus at the end of the same long route.
 trunk = [[0]] + [[bus, bus + 1] for bus in range(73)] + [list(range(73, 149))]
