@@ -62,6 +62,17 @@ pub fn Plan.new(car: Car, trim: TrimId, updates: [Update]) -> Plan {
     }
   }
 
+  // No update starts until every planned update that its `after` names is done.
+  claim if succeeds {
+    every row in result.rows {
+      every other in result.rows {
+        if row.job.update.after.has(other.job.update.controller) {
+          other.times.done <= row.times.start
+        }
+      }
+    }
+  }
+
   found = routes.find(car, trim).to_controller
   var rows = List<Row>(), unreachable = List<ControllerId>()
   for position, update in updates {

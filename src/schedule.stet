@@ -32,6 +32,10 @@ pub spec fn passes_through(job: Job, controller: Int) -> Bool {
   any hop in job.route { hop.sender == controller }
 }
 
+pub spec fn leaves_modem(car: Car, job: Job) -> Bool {
+  car.modem == if job.route.size == 0 { job.update.controller } else { job.route[0].sender }
+}
+
 // The job isn't ready until the other is done.
 pub spec fn awaits(job: Job, other: Job) -> Bool {
   passes_through(other, job.update.controller) or job.update.after.has(other.update.controller)
@@ -85,7 +89,7 @@ pub spec fn follows_rules(car: Car, jobs: [Job], times: [Times]) -> Bool {
 // The jobs take their turns in the order given. Each pass covers a whole run of seconds that are
 // shared out alike, so there are at most three passes for each job, however long it takes.
 pub fn run(car: Car, jobs: [Job]) -> List<Times> {
-  proved require every job in jobs { repeats_no_bus(job.route) }
+  proved require every job in jobs { repeats_no_bus(job.route) and leaves_modem(car, job) }
   claim if succeeds {
     result.size == jobs.size and follows_rules(car, jobs, result)
   }

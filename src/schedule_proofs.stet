@@ -112,7 +112,8 @@ spec fn is_pass(car: Car, jobs: [Job], pass: Pass) -> Bool {
   Pass { before, after, rates, now, seconds } = pass
   before.size == after.size == rates.size == jobs.size and seconds >= 1 and every at, job in jobs {
     wanted = if is_held(jobs, before, at, now) { 0 } else { before[at].left }
-    (rates[at] == wanted or (rates[at] < wanted and is_out_of_room(car, jobs, rates, at)))
+    leaves_modem(car, job)
+      and (rates[at] == wanted or (rates[at] < wanted and is_out_of_room(car, jobs, rates, at)))
       and is_steady(before[at], rates[at], now, seconds)
       and has_advanced(job, before[at], after[at], rates[at], now, seconds)
   }
@@ -125,8 +126,10 @@ proof fn starts_fair(car: Car, jobs: [Job], progress: [Progress], history: Histo
 }
 
 // A pass ends before it could release a job, so it doesn't change who's held in any second so far.
+// The modem's own update may be done the moment it starts, but by then no other is left to release.
 proof fn holds_stay(car: Car, jobs: [Job], pass: Pass, at: Int, second: Int) {
   require is_pass(car, jobs, pass), second < pass.now + pass.seconds
+  require 0 <= at < jobs.size, second < pass.now or pass.before[at].left > 0
   claim is_held(jobs, pass.after, at, second)
     == is_held(jobs, pass.before, at, min(second, pass.now))
 }
@@ -155,7 +158,7 @@ proof fn does_its_most(car: Car, jobs: [Job], pass: Pass, at: Int, second: Int) 
     or last_second(jobs[at], pass.before[at].times) < pass.now
   claim did_its_most(car, jobs, pass.after, at, second, pass.rates)
 
-  holds_stay(car, jobs, pass, at, second)
+  if pass.before[at].left > 0 { holds_stay(car, jobs, pass, at, second) }
 }
 
 proof fn stays_fair_to(car: Car, jobs: [Job], history: History, pass: Pass, at: Int) {
