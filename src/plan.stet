@@ -3,7 +3,7 @@ import ./campaign { Update }
 import ./car { Car, ControllerId, TrimId }
 import ./circles
 import ./listing { Mistake }
-import ./routes
+import ./routes { Route }
 import ./schedule { Times }
 import ./traffic { Job }
 
@@ -24,6 +24,12 @@ pub spec fn take_turns(car: Car, rows: [Row]) -> Bool {
       gain = routes.speed_of(car, second.job.route) - routes.speed_of(car, first.job.route)
       gain > 0 or (gain == 0 and first.position < second.position)
     }
+}
+
+pub spec fn is_planned(job: Job, updates: [Update], to_controller: [Route?]) -> Bool {
+  updates.has(job.update)
+    and to_controller.get(job.update.controller) is some(some(route))
+    and route == job.route
 }
 
 // Fails if `after` has a gateway go before an update that passes through it, even indirectly.
@@ -73,6 +79,15 @@ pub fn Plan.new(car: Car, trim: TrimId, updates: [Update]) -> Plan {
     }
   }
 
+  // It only fails if some of the updates that this trim plans could never start.
+  claim if fails {
+    any stuck: List<Job> {
+      schedule.is_deadlock(stuck) and every job in stuck {
+        is_planned(job, updates, routes.find(car, trim).to_controller)
+      }
+    }
+  }
+
   found = routes.find(car, trim).to_controller
   var rows = List<Row>(), unreachable = List<ControllerId>()
   for position, update in updates {
@@ -103,6 +118,7 @@ pub fn Plan.new(car: Car, trim: TrimId, updates: [Update]) -> Plan {
   rows.sort_by(row => (routes.speed(car, row.job.route), row.position))
   jobs = rows.map(row => row.job)
   times = schedule.run(car, jobs) catch deadlock {
+    prove every job in jobs { is_planned(job, updates, found) }
     waits = circles.describe(car, deadlock.circle)
     fail Mistake { message: "in the trim \"{car.trims[trim]}\", updates wait in a circle: {waits}" }
   }

@@ -41,6 +41,13 @@ pub spec fn awaits(job: Job, other: Job) -> Bool {
   passes_through(other, job.update.controller) or job.update.after.has(other.update.controller)
 }
 
+// Each of these jobs awaits one of them, so none can be the first to start.
+pub spec fn is_deadlock(stuck: [Job]) -> Bool {
+  stuck.size > 0 and every job in stuck {
+    any other in stuck { awaits(job, other) }
+  }
+}
+
 // The modem's own update takes no time, and is counted in the second that it starts.
 pub spec fn last_second(job: Job, times: Times) -> Int {
   if job.route.size == 0 { times.start } else { times.sent - 1 }
@@ -103,6 +110,12 @@ pub fn run(car: Car, jobs: [Job]) -> List<Times> {
     }
   }
 
+  claim if fails {
+    any stuck: List<Job> {
+      is_deadlock(stuck) and every job in stuck { jobs.has(job) }
+    }
+  }
+
   awaited = jobs.map(job => awaited_by(jobs, job.update))
   var progress = jobs.map(job => Progress { left: job.update.bytes }), now = 0
   spec var history = History { seconds: [] }
@@ -118,6 +131,7 @@ pub fn run(car: Car, jobs: [Job]) -> List<Times> {
 
     rates = traffic.share(car, jobs, wanted)
     seconds = steady_seconds(progress, rates, now) else {
+      proof is_stuck(car, jobs, progress, rates, now)
       circle = circles.find(awaited) else panic("each unsent job awaits another")
       fail Deadlock { circle: circle.map(at => jobs[at].update) }
     }
@@ -164,8 +178,16 @@ fn steady_seconds(progress: [Progress], rates: [Size], now: Int) -> Int? {
     seconds >= 1 and every at, of_job in progress { is_steady(of_job, rates[at], now, seconds) }
   }
 
+  claim if result is none {
+    every at, of_job in progress { is_idle(of_job, rates[at], now) }
+  }
+
   var changes = List<Int>()
   for at, of_job in progress {
+    invariant if changes.is_empty() {
+      every seen in 0..at { is_idle(progress[seen], rates[seen], now) }
+    }
+
     invariant every seconds: Int {
       if every change in changes { seconds <= change } {
         every seen in 0..at { is_steady(progress[seen], rates[seen], now, seconds) }
