@@ -122,6 +122,8 @@ pub fn run(car: Car, jobs: [Job]) -> List<Times> {
   proof starts_fair(car, jobs, progress, history)
   while progress.any(of_job => of_job.left > 0) {
     invariant progress.size == jobs.size and history.seconds.size == now
+
+    // The seconds so far follow the rules, and each pass adds some more that do.
     invariant is_fair_so_far(car, jobs, progress, history)
 
     wanted = ready_bytes(awaited, progress, now)
@@ -184,10 +186,6 @@ fn steady_seconds(progress: [Progress], rates: [Size], now: Int) -> Int? {
 
   var changes = List<Int>()
   for at, of_job in progress {
-    invariant if changes.is_empty() {
-      every seen in 0..at { is_idle(progress[seen], rates[seen], now) }
-    }
-
     invariant every seconds: Int {
       if every change in changes { seconds <= change } {
         every seen in 0..at { is_steady(progress[seen], rates[seen], now, seconds) }

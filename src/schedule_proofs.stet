@@ -210,13 +210,6 @@ proof fn ends_fair(car: Car, jobs: [Job], progress: [Progress], times: [Times], 
   claim every at in 0..jobs.size { not is_waiting(jobs, times, at, times[at].start) }
 }
 
-proof fn carries_nothing(jobs: [Job], rates: [Size], bus: Int) {
-  require every rate in rates { rate == 0 }
-  claim traffic.load(jobs, rates, bus) == 0
-
-  if rates.size > 0 { carries_nothing(jobs, rates[..rates.size - 1], bus) }
-}
-
 // If nothing is being sent or restarting, then no bus is full, so each unsent job awaits another.
 proof fn is_stuck(car: Car, jobs: [Job], progress: [Progress], rates: [Size], now: Int) {
   require progress.size == rates.size == jobs.size, any of_job in progress { of_job.left > 0 }
@@ -233,17 +226,10 @@ proof fn is_stuck(car: Car, jobs: [Job], progress: [Progress], rates: [Size], no
 
   prove every at in 0..jobs.size {
     every hop in jobs[at].route { traffic.load(jobs, rates[..at + 1], hop.bus) == 0 }
-  } by {
-    carries_nothing(jobs, rates[..at + 1], hop.bus)
   }
-
-  prove every at in 0..jobs.size { not is_out_of_room(car, jobs, rates, at) }
 
   unsent = range_list(0, jobs.size).filter(at => progress[at].left > 0)
   stuck = unsent.map(at => jobs[at])
-  prove every at in 0..jobs.size {
-    if progress[at].left > 0 { unsent.has(at) and stuck.has(jobs[at]) }
-  }
 
   prove every at in unsent {
     any other in stuck { awaits(jobs[at], other) }
