@@ -61,7 +61,8 @@ listed, are refused. Each trim gets its own plan:
 - Each update follows its route on that trim's map. One for a controller that's unreachable or not
   fitted is left out, and holds up nothing.
 - A gateway's update is ready once every update whose route crosses it is done, even if it has a
-  backup. The modem's is ready once all the others are done. The rest are ready at 0.
+  backup. The modem's is ready once all the others are done. An update with `after` also waits for
+  those that it names. The rest are ready at 0.
 - In each second, the ready updates take turns, slowest route first, with ties in campaign order. Each
   sends as many of its remaining bytes as every bus on its route still has room for, and uses that
   room on all of them. So an update may slow down or pause.
@@ -79,6 +80,29 @@ listed, are refused. Each trim gets its own plan:
 
 Rows go by start, and then in campaign order. Of equally slow buses, the one nearest the modem is
 named. The campaign's unreachable controllers, if any, are listed before the total, in campaign order.
+
+### Putting an update after others
+
+Any update may have `after`, a list of controllers whose updates come earlier or later in the file:
+
+    {"controller": "Charger", "bytes": 3000000, "after": ["Battery manager"]}
+
+It isn't ready until each of those is done, restart included, and uses no bus until then. An empty
+list is the same as none.
+
+An update that a trim leaves out, as unreachable or not fitted, holds up nothing there. So if A is
+after B, and B is after C, then in a trim that leaves B out, **A waits for neither**. To have A wait
+for C there too, name both.
+
+A name in `after` is refused if it isn't listed, has no update in this campaign, is repeated or is
+the update's own. So are lists that go round in a circle. These are mistakes whichever trims have
+those controllers, and under `--trim` too.
+
+A gateway, or the modem, still waits for the updates that it passes on. So none of those can be
+after it, directly or by way of other waits. If that happens in a trim that's being planned, the
+command exits with 1, though `--trim` can still plan the others:
+
+    busmap: in the trim "Standard", updates wait in a circle: "Lights" is after "Gateway", which passes on the update for "Lights"
 
 ## Reading a sheet
 
@@ -128,10 +152,14 @@ Proved, for each trim of any network that has been read:
 Proved, for each trim's plan of any campaign that has been read:
 - Its rows are for just the updates that have a route, and each follows that route.
 - No gateway, nor the modem, starts its update until every update that passes through it is done.
+- No update starts until every planned update that its `after` names is done.
 - Its times are those of a second-by-second run in which no bus carries more than its speed, and each
   update sends exactly its bytes.
 - In that run the updates take turns slowest route first, with ties in campaign order. One holds
   bytes back only while it isn't ready, or when a bus on its route is full by the end of its turn.
+
+It's also proved that once a campaign has been read, a trim's plan is only refused if some of its
+updates each wait for another of them, so that none could start.
 
 Those proofs stop at the lists, classes, rectangles and times. They don't cover the SVG or the text
 that's made from them, or that each title is over the right trim's map or plan, and they don't rule
@@ -145,6 +173,8 @@ such a layout is only tested.
 Only tested:
 - Reading the listing and the campaign, and that `--out` doesn't overwrite either. It's proved that
   every save comes after that check, but not that the check recognizes them.
+- The names in `after`, refusing lists that go round in a circle whatever the trim, and which
+  controllers a message about a circle names.
 - The SVG. The tests read it back for random networks of up to five trims, both from the command
   itself and with a rougher layout that has more crossings. They check:
   - that each controller has its box, and where the boxes, bars, taps, dots, hops and arrows are
@@ -160,8 +190,9 @@ Only tested:
   model that follows every second and every byte.
 - The timeline, which the tests read back: its rows, its bars against the axis's labels, that no text
   touches another or passes 1,400 pixels, and that the rest of the sheet is unchanged.
-- That planning 150 updates takes under a second, however long they last. It takes about 0.01 seconds,
-  though a picture still has to wait for its layout.
+- That planning 150 updates takes under a second, however long they last and however long their
+  `after` lists are. It takes about 0.01 seconds, though a picture still has to wait for its
+  layout.
 - That each list and route, on a sheet or in `--routes`, reads back into its names. The tests draw
   names that are full of commas, brackets, quotes and spaces.
 - How tidy the layout is. It comes from a search, which matches an exhaustive one's crossings on
