@@ -139,9 +139,11 @@ Proved, for each trim of any network that has been read:
 - Routes that meet have come the same way, so a bus's route agrees with those of the controllers
   that it feeds.
 - A controller of the trim is classed as unreachable exactly when no route leads to it.
-- A gateway's list of who would be cut off has just those that have a route, but none that avoids
-  it, and has each once. It's classed as the only way exactly when there's at least one. The other
-  classes (gateway with a backup, modem, not fitted) are exact too.
+- A gateway's list of who would be cut off names, once each, just the controllers that can be reached
+  through it and in no other way.
+- A gateway is classed as the only way exactly when that list isn't empty, and as having a backup
+  exactly when a route crosses it but the list is empty. The classes "modem" and "not fitted" are
+  exact too.
 - A gateway is classed as spare exactly when it has a route, no route crosses it, and at least two of
   its buses each join another controller of the trim.
 - A sheet's list of dots has each connection of the trim's controllers, and nothing else. Each dot
@@ -150,20 +152,18 @@ Proved, for each trim of any network that has been read:
   the trim or on `--trim`.
 
 Proved, for each trim's plan of any campaign that has been read:
-- Its rows are for just the updates that have a route, and each follows that route.
+- It has one row for each update that has a route, and no others. Each update follows its route.
 - No gateway, nor the modem, starts its update until every update that passes through it is done.
 - No update starts until every planned update that its `after` names is done.
-- Its times are those of a second-by-second run in which no bus carries more than its speed, and each
-  update sends exactly its bytes.
+- The plan's times are those of a second-by-second run in which no bus carries more than its speed,
+  and each update sends exactly its bytes.
 - In that run the updates take turns slowest route first, with ties in campaign order. One holds
   bytes back only while it isn't ready, or when a bus on its route is full by the end of its turn.
+- The plan is refused only if some of its updates wait for each other in a circle.
 
-It's also proved that once a campaign has been read, a trim's plan is only refused if some of its
-updates each wait for another of them, so that none could start.
-
-Those proofs stop at the lists, classes, rectangles and times. They don't cover the SVG or the text
-that's made from them, or that each title is over the right trim's map or plan, and they don't rule
-out a crash or show that a run ends.
+Those proofs don't cover how the answers are drawn or printed, or that each title is over the right
+trim's map or plan. They leave out a plan's total and its list of unreachable controllers. And they
+don't rule out a crash, or show that a run ends.
 
 Checked before every picture is drawn: each bus has a row to itself, and no two controllers, with
 their taps, share a cell of the layout's grid. It's proved that any layout which passes also keeps
@@ -171,9 +171,11 @@ their boxes, and the lines that their taps follow, apart in pixels. That the sea
 such a layout is only tested.
 
 Only tested:
-- Reading the listing and the campaign, and that `--out` doesn't overwrite either. It's proved that
-  every save comes after that check, but not that the check recognizes them.
-- The names in `after`, refusing lists that go round in a circle whatever the trim, and which
+- Reading the listing and the campaign.
+- That `--out` refuses to overwrite a listing or a campaign. It's proved that the old file is checked
+  before every save, but not that the check recognizes them. **It misses one that can't be read as
+  JSON**, as when a comma is missing, and overwrites it (see REVIEWS.md).
+- Reading the names in `after`, refusing lists that go round in a circle whatever the trim, and which
   controllers a message about a circle names.
 - The SVG. The tests read it back for random networks of up to five trims, both from the command
   itself and with a rougher layout that has more crossings. They check:
