@@ -53,3 +53,55 @@ with speeds added.
   during the run.
 - Speed. Ten trims of 150 updates, with the largest sizes and the longest `after` lists, plan in
   0.04 s. A picture of 1,000 controllers took 8 s, and one of 150 that each join up to 40 buses, 41 s.
+
+## 2027-01-08, second review, at 7c1d0cc
+
+One small new bug, in an error message. I found no wrong route, map or plan. The bug in `--out`
+above is still there, and is the worse of the two.
+
+### Bug: the message for a bad speed garbles a bus's name if the JSON has an escape in it
+
+    sed 's/Body CAN/Tür-CAN/g; s/: 10000}/: 0}/' examples/wren.json | python3 -m json.tool | tmp/main - -r
+
+- **Right answer:** `"speeds.Tür-CAN": must be 1 to 1000000000000`, as it prints without the Python
+  step, which only writes `ü` as `\u00fc`. The ticket for speeds asks that the mistake be named, and
+  `"speeds" lacks the bus "Tür-CAN"` gets the same spelling right.
+- **What it did:** printed `"speeds.T\x5cu00fcr-CAN": must be 1 to 1000000000000`, which is neither
+  the name nor the file's text, so a search finds nothing. It did exit with 1.
+
+Python writes such escapes by default. `车身` comes out as `\x5cu8f66\x5cu8eab`, and `15" LVDS`, which
+can't be written without one, as `15\x5c\x22 LVDS`.
+
+### For the owner to decide
+
+Both come from gaps that NOTES.md names.
+
+1. **`after` misses a controller that's listed twice.** One that's wired in two ways needs two names,
+   say Battery in Base and Battery (Plus) in Plus. With an update for each, and Charger after Battery,
+   Base starts Charger at 0:01:00. Plus starts it at 0:00:00, a minute before its battery is done,
+   with no warning. If the campaign omits Battery (Plus), that plan never mentions the battery.
+   Naming both is the way around it. Should a plan say which updates and waits it dropped as not
+   fitted, or README.md warn of this?
+2. **Hebrew names make a sheet's lists read as other names, against rule 9.** Add `דלת` and then
+   `12V charger` to Body CAN in wren.json, and open the picture in Chromium. In both tables `12`
+   stands alone between two commas, and `V charger` is joined to the Hebrew name. With `ABS בקר` and
+   then `מנוע ECU`, the Hebrew words change places, so each is beside the other's Latin word. The
+   bytes are right, but README.md warns only that part of a route may be reversed. Should each name's
+   direction be fixed, or rule 9 and the warning be changed?
+
+### What I tried
+
+- Layouts with a known best: 120 shuffled ladders, rings and other networks that need no crossing, of
+  up to 150 controllers. 119 had none, and one had one. 300 random networks without loops, with
+  separate parts and the modem anywhere, had none.
+- 300 pictures with timelines, and long Latin, Cyrillic, Greek and Vietnamese names, measured in
+  Chromium. None of 55,502 texts overlapped another, or left its box or the page. With the wider
+  DejaVu Sans forced, 25 did, and those that I looked at were long titles passing the page's edge.
+- Names with markup, U+FFFF, half a surrogate pair, combining marks, odd spaces and look-alikes. Every
+  SVG parsed. Nulls, wrong types and unknown fields. An unknown field in a listing, such as
+  `bandwidth`, gets only its line and column, though one in a campaign is named.
+- Each way of spelling the options, odd file names, a byte-order mark, and `<(...)`. `--out` with a
+  hard link, /dev/stdout, a write that fails halfway, an interrupt, and two runs at once. None of
+  those lost an old file or left half a new one.
+- Shapes that could be slow: a chain of 500 gateways, four switches on 150 buses, 5,000 controllers on
+  one bus, and 200 trims. The slowest picture took 7 s. Planning 150 updates in 1,000 trims took 0.3 s.
