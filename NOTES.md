@@ -1,10 +1,7 @@
 # Notes
 
 ## Open questions about the spec
-- What should happen when `after` clashes with rule 10? If Lights is after Gateway, and its route
-  crosses Gateway, then each has to wait for the other. The same goes for any update that's after the
-  modem's, and for longer circles of lists and routes. No plan can keep both rule 10 and rule 12, so
-  for now the run is refused. Letting the gateway go first would take an exception to rule 10.
+None.
 
 ## Rules that must always hold
 1. A dot appears wherever a controller joins a bus, and nowhere else.
@@ -20,6 +17,7 @@
 9. A written list or route can be read back into just the names that it was made from, wherever its
    lines break.
 10. No gateway, nor the modem, starts its update until every update that passes through it is done.
+    `after` makes no exception: if it and the routes make updates wait in a circle, the run is refused.
 11. No bus carries more than its speed in any second, and each planned update sends exactly its
     bytes.
 12. No update starts until every planned update that its `after` names is done.
