@@ -646,6 +646,35 @@ test "no campaign is replaced, whether or not it's the one that's read" with sce
   })
 }
 
+test "nor is one that lacks a comma" with scenarios {
+  with_campaign(wren, spring, () => {
+    fall = spring.replace("30},", "30}")
+    write_file("fall.json", fall)
+    result = run_command("car.json --campaign spring.json --out fall.json")
+    expect read_file("fall.json") == fall
+    expect result.exit_code == 2 and result.stdout == "" and result.stderr.contains("campaign")
+  })
+}
+
+test "nor is a listing that has a # comment and is cut short" with scenarios {
+  with_tool(() => {
+    draft = "# next year's car\n" + wren.cut_text(`"speeds"`).0
+    write_file("draft.txt", draft)
+    result = run_command("- --routes --out draft.txt", input: wren)
+    expect read_file("draft.txt") == draft
+    expect result.exit_code == 2 and result.stdout == "" and result.stderr.contains("listing")
+  })
+}
+
+test "but an old picture is, even if it has a brace in it" with scenarios {
+  with_campaign(wren, spring, () => {
+    title = "<title>Wren \{draft}: update routes</title>"
+    write_file("car.svg", "<svg xmlns=\"http://www.w3.org/2000/svg\">\n{title}\n</svg>\n")
+    expect run_command("car.json --out car.svg") == CommandResult {}
+    expect read_file("car.svg") == run_command("car.json").stdout
+  })
+}
+
 test "with --campaign, each sheet gains a timeline below its tables, and is otherwise the same"
     with scenarios {
   with_campaign(three_trims, five_updates, () => {
