@@ -1,6 +1,6 @@
 // These tests run the real main on a simulated machine.
 import random { Rng }
-import server/scenarios { CommandResult, read_file, run_command, write_file }
+import server/scenarios { CommandResult, read_file, read_file_bytes, run_command, write_file }
 import ./proofread
 import ./samples
 import ./svg
@@ -146,6 +146,54 @@ test "no listing is ever replaced, whatever the command reads and writes" (seed:
         result = run_command("{arguments} -o car.json", input: source)
         expect read_file("car.json") == saved
         expect result.exit_code != 0 and result.stdout == ""
+      }
+    }
+  })
+}
+
+// The source with a character dropped, mistyped or added anywhere, or cut short, or below a
+// comment.
+fn with_typo(source: Str, edit rng: Rng) -> Text {
+  var chars = source.char_list()
+  at = rng.below(chars.size)
+  stray = if rng.chance(0.8) { Char(u8(rng.below(128))) } else { 'ü' }
+  match rng.below(5) {
+    0 => _ = chars.remove(at)
+    1 => chars[at] = stray
+    2 => chars.insert(at, stray)
+    3 => chars.truncate(at + 1)
+    else => chars = "{["#", "//", "<!--"][at % 3]} for the <svg> map\n".char_list() + chars
+  }
+
+  chars.map(char => "{char}").join("")
+}
+
+// In UTF-8, UTF-16 and UTF-32, with and without a byte-order mark, and in Latin-1.
+fn encodings(source: Str) -> List<List<u8>> {
+  var found: List<List<u8>> = [source.char_list().map(char => u8(Int(char)))]
+  for text in [copy source, "\u{feff}{source}"] {
+    found.push(copy text.bytes)
+    found.push(text.to_utf16().flat_map(unit => copy unit.le_bytes()[..]))
+    found.push(text.to_utf16().flat_map(unit => copy unit.be_bytes()[..]))
+    found.push(text.char_list().flat_map(char => copy u32(Int(char)).le_bytes()[..]))
+  }
+
+  found
+}
+
+test "nor is a listing or a campaign, whatever its typo or its encoding" (seed: Int)
+    with scenarios {
+  set_time_limit(120s)
+  var rng = random.new(seed), car = samples.random_car(seed, max_buses: 2, max_controllers: 3)
+  car.controllers[0].name = "Tür"
+  with_tool(() => {
+    updates = samples.random_campaign(car, seed)
+    for source in [samples.listing_of(car), samples.campaign_of(car, updates)] {
+      for saved in encodings(with_typo(source, edit rng)) {
+        write_file("input", saved)
+        result = run_command("small.json --routes -o input")
+        expect read_file_bytes("input") == saved
+        expect result.exit_code == 2 and result.stdout == ""
       }
     }
   })

@@ -221,3 +221,18 @@ pub fn listing_of(car: Car) -> Text {
     }),
   })
 }
+
+data Campaign is Json { updates: List<ListedUpdate> }
+data ListedUpdate is Json { controller: Text, bytes: Int, restart: Int, after: List<Text> }
+
+// The JSON that a user would write for these updates.
+pub fn campaign_of(car: Car, updates: [Update]) -> Text {
+  json.encode(Campaign {
+    updates: updates.map(update => ListedUpdate {
+      controller: car.controllers[update.controller].name,
+      bytes: update.bytes,
+      restart: update.restart,
+      after: update.after.map(id => car.controllers[id].name),
+    }),
+  })
+}
