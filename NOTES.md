@@ -1,7 +1,9 @@
 # Notes
 
 ## Open questions about the spec
-None.
+- Should `--out` spare more files? Rule 13 is kept by looking for the byte of `{`, as the owner asked.
+  That misses a file that has lost every `{`, one that begins with `<svg`, and encodings that spell
+  `{` in another way, such as EBCDIC and UTF-7.
 
 ## Rules that must always hold
 1. A dot appears wherever a controller joins a bus, and nowhere else.
@@ -21,6 +23,7 @@ None.
 11. No bus carries more than its speed in any second, and each planned update sends exactly its
     bytes.
 12. No update starts until every planned update that its `after` names is done.
+13. `--out` never replaces a listing or a campaign, whatever its typos or encoding.
 
 ## Other rules
 - Both kinds of gateway that a route crosses are marked: one that has a stand-in, and more strongly,
@@ -54,9 +57,8 @@ None.
 - A network that has no loops, even with every trim's controllers in it, is drawn with no crossings.
 - On each sheet, a bar spans only the controllers that the trim has. A bus with none keeps its row.
 - A controller may join no bus. It's drawn in a row at the bottom.
-- `--out` refuses to replace any listing or campaign, whether or not it's one that was read. That's a
-  JSON file with `controllers` or `updates` at its top, even if it has mistakes or comments. It also
-  refuses a file that it isn't allowed to read, and leaves an old file as it was if the run fails.
+- `--out` refuses a file that it isn't allowed to read, and leaves an old file as it was if the run
+  fails.
 - Speeds, bytes and restarts are written as plain digits, so `1000.0` and `1e3` are refused.
 - A campaign that isn't JSON is a mistake, and exits with 1, as such a listing does.
 - A circle of `after` lists alone is a mistake whichever trims are asked for. One that also takes a

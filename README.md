@@ -15,6 +15,10 @@ stays parked.
 It exits with 1 for a mistake in the listing or the campaign, and with 2 for a wrong option or a file
 that it can't read or write. An unreachable controller is a finding and not an error.
 
+`--out` won't replace a file that may be a listing or a campaign, and exits with 2. That's any file
+with the byte for `{` anywhere in it, unless it begins with `<svg`. So other files that have a `{` are
+refused too, even a saved `--routes` or `--plan` with one in a name, and have to be deleted first.
+
 ## The listing
 
 A JSON file, or `-` for standard input:
@@ -172,9 +176,9 @@ such a layout is only tested.
 
 Only tested:
 - Reading the listing and the campaign.
-- That `--out` refuses to overwrite a listing or a campaign. It's proved that the old file is checked
-  before every save, but not that the check recognizes them. **It misses one that can't be read as
-  JSON**, as when a comma is missing, and overwrites it (see REVIEWS.md).
+- That `--out` refuses to overwrite a listing or a campaign, with random typos, in UTF-8, UTF-16,
+  UTF-32 and Latin-1. It's proved that the old file is checked before every save, but not that the
+  check recognizes them.
 - Reading the names in `after`, refusing lists that go round in a circle whatever the trim, and which
   controllers a message about a circle names.
 - The SVG. The tests read it back for random networks of up to five trims, both from the command

@@ -77,6 +77,3 @@ fn after_of(
 
   after
 }
-
-// Whether someone meant this as a campaign, even if `parse` would find a mistake in it.
-pub fn resembles_one(source: [u8]) -> Bool { listing.has_top_field(source, "updates") }

@@ -96,12 +96,3 @@ pub fn parse(source: [u8]) -> Car {
     speeds: speeds_of(listing, buses),
   }
 }
-
-// Whether someone meant this as a listing, even if `parse` would find a mistake in it.
-pub fn resembles_one(source: [u8]) -> Bool { has_top_field(source, "controllers") }
-
-pub fn has_top_field(source: [u8], field: Str) -> Bool {
-  lenient = json.Options { allow_duplicates: true, allow_comments: true }
-  document = json.parse_with(source, lenient) catch _ { return false }
-  document.at(field).value() is not :missing
-}

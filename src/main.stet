@@ -46,15 +46,13 @@ fn read_campaign(car: Car, file: cli.File?) -> List<Update>? {
   campaign.parse(car, io.read(try file?.path()))
 }
 
-type Input = listing | campaign
-
-// Nothing says where a pipe's contents came from, so this goes by what's in the file.
-fn input_in(out: Path?) -> Input? {
-  path = try out
-  if io.stat(path)?.kind != :file { return none }
+// Nothing says where a pipe's contents came from, so this goes by what's in the file. A listing or
+// a campaign may be too broken to parse, but it still has a brace, even in UTF-16 or Latin-1.
+fn may_hold_input(out: Path?) -> Bool {
+  path = out else return false
+  if io.stat(path)?.kind != :file { return false }
   contents = io.read(path)
-  if listing.resembles_one(contents) { return :listing }
-  if campaign.resembles_one(contents) { :campaign } else { none }
+  contents.has('{') and not contents.starts_with("<svg")
 }
 
 fn run(options: Options) {
@@ -66,7 +64,7 @@ fn run(options: Options) {
   claim never uses drawing.Drawing.network except [page.draw]
 
   // The only write is the output's, and it never lands on a listing or a campaign.
-  claim before io.save_or_print(target, _) { last input_in(target) returned none }
+  claim before io.save_or_print(target, _) { last may_hold_input(target) returned false }
   claim never uses files except [files.read, io.save_or_print]
 
   car = listing.parse(io.reader_or_stdin(options.file.path()).read_all())
@@ -81,8 +79,8 @@ fn run(options: Options) {
   }
 
   out = options.out?.path()
-  if input_in(out) is some(input) {
-    fail BadOption { message: "--out would overwrite a {input.name}" }
+  if may_hold_input(out) {
+    fail BadOption { message: "--out would overwrite a file that may be a listing or a campaign" }
   }
 
   io.save_or_print(out, add => add(output))

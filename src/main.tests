@@ -109,10 +109,12 @@ test "of the gateways that no route crosses, only one that links others is spare
   })
 }
 
+const refusal = "--out would overwrite a file that may be a listing or a campaign"
+
 test "the listing isn't overwritten" with scenarios {
   with_tool(() => {
     expect run_command("small.json -o small.json")
-      == CommandResult { exit_code: 2, stderr: "busmap: --out would overwrite a listing\n" }
+      == CommandResult { exit_code: 2, stderr: "busmap: {refusal}\n" }
     expect read_file("small.json") == small
   })
 }
@@ -199,15 +201,21 @@ test "nor is a listing or a campaign, whatever its typo or its encoding" (seed: 
   })
 }
 
-test "but the command's own output is, and so is any other file" (seed: Int) with scenarios {
+test "but any picture is, and so is any other file that has no brace" (seed: Int) with scenarios {
   set_time_limit(120s)
   var car = samples.random_car(seed, max_buses: 2, max_controllers: 3)
   car.model = `{"controllers": []}`
   with_tool(() => {
     routes = output_for(car, "--routes")
-    for old_contents in [output_for(car), routes, "", "controllers", `{"name": "other"}`] {
+    for old_contents in [output_for(car), base_routes, "", "controllers", `"updates": []}`] {
       write_file("out", old_contents)
       expect output_for(car, "--routes -o out") == "" and read_file("out") == routes
+    }
+
+    for old_contents in [routes, `{"name": "other"}`, " <svg>\{", "x".repeat(100_000) + "\{"] {
+      write_file("out", old_contents)
+      check_failure("small.json --routes -o out", 2, refusal)
+      expect read_file("out") == old_contents
     }
   })
 }
@@ -679,7 +687,6 @@ test "--plan needs --campaign, and neither goes with --routes" with scenarios {
 }
 
 test "no campaign is replaced, whether or not it's the one that's read" with scenarios {
-  refusal = "--out would overwrite a campaign"
   with_campaign(wren, spring, () => {
     check_failure("car.json --campaign spring.json --plan --out spring.json", 2, refusal)
     expect read_file("spring.json") == spring

@@ -27,7 +27,7 @@ expect_refusal() {
   code=0
   "$PROGRAM" - --out small.json 2> err || code=$?
   test "$code" = 2
-  grep -q 'would overwrite a listing' err
+  grep -q 'may be a listing or a campaign' err
   cmp small.json "$examples/small.json"
 }
 expect_refusal < small.json
