@@ -900,6 +900,8 @@ test "an update that a trim leaves out holds up none that are after it" with sce
     Radio       0:00:03  0:00:08  0:00:18  [Backbone]
     Wipers      0:00:07  0:00:09  0:00:09  [Backbone]
     Unreachable: "Sensor, rain"
+    Display goes ahead without Amplifier
+    Wipers goes ahead without "Sensor, rain"
     Total 0:00:18
 
     Wren: Plus
@@ -912,6 +914,97 @@ test "an update that a trim leaves out holds up none that are after it" with sce
     Total 0:00:26
 
     """)
+}
+
+test "a plan says so when a trim has another controller in place of the awaited one"
+    with scenarios {
+  source = """
+    \{"model": "Wren", "modem": "Modem", "trims": ["Base", "Plus"],
+     "buses": ["Backbone", "Body CAN"],
+     "speeds": \{"Backbone": 100000, "Body CAN": 10000},
+     "controllers": [
+      \{"name": "Modem", "buses": ["Backbone"]},
+      \{"name": "Gateway", "buses": ["Backbone", "Body CAN"], "forwards": true},
+      \{"name": "Lights", "buses": ["Body CAN"]},
+      \{"name": "Battery", "buses": ["Body CAN"], "trims": ["Base"]},
+      \{"name": "Battery (Plus)", "buses": ["Backbone"], "trims": ["Plus"]},
+      \{"name": "Charger", "buses": ["Backbone"]}]}
+    """
+  updates = """
+    \{"updates": [
+      \{"controller": "Battery", "bytes": 100000, "restart": 20},
+      \{"controller": "Battery (Plus)", "bytes": 1000000, "restart": 50},
+      \{"controller": "Charger", "bytes": 500000, "after": ["Battery"]}]}
+    """
+  check_plan(source, updates, """
+    Wren: Base
+    Controller  Start    Sent     Done     Slowest bus
+    Battery     0:00:00  0:00:10  0:00:30  [Body CAN]
+    Charger     0:00:30  0:00:35  0:00:35  [Backbone]
+    Total 0:00:35
+
+    Wren: Plus
+    Controller      Start    Sent     Done     Slowest bus
+    Battery (Plus)  0:00:00  0:00:10  0:01:00  [Backbone]
+    Charger         0:00:10  0:00:15  0:00:15  [Backbone]
+    Charger goes ahead without Battery
+    Total 0:01:00
+
+    """)
+}
+
+test "dropped waits go in campaign order, in the text and in the timeline" with scenarios {
+  source = """
+    \{"model": "Wren", "modem": "Modem", "trims": ["Base", "Plus"],
+     "buses": ["Backbone", "Radar CAN"],
+     "speeds": \{"Backbone": 100, "Radar CAN": 10},
+     "controllers": [
+      \{"name": "Modem", "buses": ["Backbone"]},
+      \{"name": "Display", "buses": ["Backbone"]},
+      \{"name": "Brakes", "buses": ["Backbone"]},
+      \{"name": "Camera", "buses": ["Backbone"], "trims": ["Plus"]},
+      \{"name": "Driving computer", "buses": ["Backbone", "Radar CAN"], "forwards": true, "trims": ["Plus"]},
+      \{"name": "Radar, front", "buses": ["Radar CAN"]}]}
+    """
+  updates = """
+    \{"updates": [
+      \{"controller": "Display", "bytes": 200, "after": ["Brakes", "Camera"]},
+      \{"controller": "Radar, front", "bytes": 50, "restart": 5, "after": ["Camera"]},
+      \{"controller": "Camera", "bytes": 300, "restart": 2},
+      \{"controller": "Brakes", "bytes": 400, "restart": 6, "after": ["Camera", "Radar, front"]}]}
+    """
+  check_plan(source, updates, """
+    Wren: Base
+    Controller  Start    Sent     Done     Slowest bus
+    Brakes      0:00:00  0:00:04  0:00:10  [Backbone]
+    Display     0:00:10  0:00:12  0:00:12  [Backbone]
+    Unreachable: "Radar, front"
+    Display goes ahead without Camera
+    Brakes goes ahead without "Radar, front", Camera
+    Total 0:00:12
+
+    Wren: Plus
+    Controller      Start    Sent     Done     Slowest bus
+    Camera          0:00:00  0:00:03  0:00:05  [Backbone]
+    "Radar, front"  0:00:05  0:00:10  0:00:15  [Radar CAN]
+    Brakes          0:00:15  0:00:19  0:00:25  [Backbone]
+    Display         0:00:25  0:00:27  0:00:27  [Backbone]
+    Total 0:00:27
+
+    """)
+
+  with_campaign(source, updates, () => {
+    picture = run_command("car.json --campaign spring.json").stdout
+    expect svg.groups(picture, "outcome").map(group => svg.texts(group)) == [
+      [
+        `Unreachable: "Radar, front"`,
+        "Display goes ahead without Camera",
+        `Brakes goes ahead without "Radar, front", Camera`,
+        "Total 0:00:12",
+      ],
+      ["Total 0:00:27"],
+    ]
+  })
 }
 
 fn check_mistake(source: Str, updates: Str, options: Str, message: Str) {
