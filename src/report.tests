@@ -1,3 +1,4 @@
+import ./listing
 import ./model { Model }
 import ./proofread
 import ./readback { Twins }
@@ -42,8 +43,14 @@ fn route_column(line: Str) -> Str? { line.cut_text(" gateway").1?.trim_prefix("s
 
 test "a plan's text has each row, with its slowest bus, whatever is in the names" (seed: Int) {
   car = samples.with_speeds(samples.with_odd_names(samples.random_lineup(seed), seed), seed)
-  (model, updates) = (Model(car, 0), samples.random_campaign(car, seed))
-  timed = stopwatch.time(model, updates) else panic("only `after` can stall a plan")
+  (model, plain) = (Model(car, 0), samples.random_campaign(car, seed))
+  updates = each(plain, samples.with_after(plain, seed))
+  timed = stopwatch.time(model, updates) else {
+    expect updates != plain
+    expect Plan(car, 0, updates) fails listing.Mistake { .. }
+    return
+  }
+
   var lines: List<Text> = ["Lineup: T0", "Controller Start Sent Done Slowest bus"]
   for row in timed {
     route = model.route(row.controller) else panic("it was sent")
@@ -54,7 +61,36 @@ test "a plan's text has each row, with its slowest bus, whatever is in the names
 
   lost = stopwatch.unreachable(model, updates)
   if not lost.is_empty() { lines.push("Unreachable: {model.names(lost)}") }
+  for (id, missing) in stopwatch.unmet(model, updates) {
+    lines.push("{model.name(id)} goes ahead without {model.names(missing)}")
+  }
+
   lines.push("Total {stopwatch.clock(stopwatch.total(timed))}")
   text = write_plan(car, 0, Plan(car, 0, updates))
   expect text.lines().map(line => line.words().list()) == lines.map(line => line.words().list())
+}
+
+// The start, sent and done of this controller's row, if it has one.
+fn times_in(text: Str, name: Str) -> List<Int>? {
+  row = try text.lines().first_where(line => line.starts_with("{name}  "))
+  row.words().filter(word => word.has(':')).map(word => stopwatch.seconds_in(word))
+}
+
+test "a reader sees either that each wait is kept or that it isn't, and never both" (seed: Int) {
+  car = samples.with_speeds(each(samples.random_car(seed), samples.random_lineup(seed)), seed)
+  updates = samples.with_after(samples.random_campaign(car, seed), seed)
+  for trim in 0..car.trims.size {
+    text = write_plan(car, trim, Plan(car, trim, updates) catch _ { continue })
+    for update in updates {
+      name = car.controllers[update.controller].name
+      own = times_in(text, name) else continue
+      warned = text.lines()
+        .filter_map(line => line.strip_prefix("{name} goes ahead without "))
+        .flat_map(names => names.split_text(", ").list())
+      for awaited in update.after.map(id => car.controllers[id].name) {
+        is_kept = times_in(text, awaited) is some(other) and other[2] <= own[0]
+        expect is_kept != warned.has(awaited)
+      }
+    }
+  }
 }

@@ -77,6 +77,17 @@ pub fn unreachable(model: Model, updates: [Update]) -> List<Size> {
   updates.map(update => update.controller).filter(id => model.unreachable().has(id))
 }
 
+// Each update that's carried out though some that it's after aren't, and those, in campaign order.
+pub fn unmet(model: Model, updates: [Update]) -> List<(Size, List<Size>)> {
+  updates.filter_map(update => {
+    if model.route(update.controller) is none { return none }
+    missing = update.after
+      .filter(id => model.route(id) is none)
+      .sorted_by(id => updates.find_where(other => other.controller == id) else panic("it has one"))
+    if missing.is_empty() { none } else { some((update.controller, missing)) }
+  })
+}
+
 pub fn total(timed: [Timed]) -> Int { timed.max_by(row => row.done)?.done else 0 }
 
 pub fn clock(seconds: Int) -> Text {
@@ -84,3 +95,9 @@ pub fn clock(seconds: Int) -> Text {
 }
 
 pub fn Timed.clocks(self) -> List<Text> { [@start, @sent, @done].map(clock) }
+
+pub fn seconds_in(label: Str) -> Int {
+  [hours, minutes, seconds] =
+    label.split(':').filter_map(part => part.to_int()) else panic("it's a time")
+  hours * 3600 + minutes * 60 + seconds
+}

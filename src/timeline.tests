@@ -2,7 +2,7 @@ import ./campaign { Update }
 import ./model { Model }
 import ./proofread
 import ./samples
-import ./stopwatch
+import ./stopwatch { seconds_in }
 import ./svg { Element, elements, groups, texts }
 
 fn bars_in(group: Str) -> List<Element> {
@@ -10,12 +10,6 @@ fn bars_in(group: Str) -> List<Element> {
 }
 
 fn look_of(bar: Element) -> (Text, Int) { (bar.attributes["fill"], bar.at("height")) }
-
-fn seconds_in(label: Str) -> Int {
-  [hours, minutes, seconds] =
-    label.split(':').filter_map(part => part.to_int()) else panic("it's a time")
-  hours * 3600 + minutes * 60 + seconds
-}
 
 // Whether x is where the axis's labels put this time, or else at `least` if that's further right.
 fn is_at(labels: [Element], x: Int, seconds: Int, least: Int = 0) -> Bool {
@@ -52,6 +46,7 @@ fn check(car: Car, updates: [Update], width: Int) {
   check_outcome(
     groups(source, "outcome")[0],
     plan.unreachable.map(id => model.name(id)),
+    stopwatch.unmet(model, updates).map(((id, missing)) => warning(model, id, missing)),
     plan.total(),
   )
 }
@@ -71,16 +66,38 @@ fn check_row(group: Str, name: Text, times: Times, labels: [Element]) {
   }
 }
 
-fn check_outcome(group: Str, unreachable: [Text], total: Int) {
+// The parts of a dropped wait's line, which may break between them.
+fn warning(model: Model, id: Size, missing: [Size]) -> List<Text> {
+  var parts: List<Text> = [model.name(id), "goes ahead without"]
+  for at, other in missing {
+    parts.push(model.name(other) + if at < missing.size - 1 { "," } else { "" })
+  }
+
+  parts
+}
+
+// Takes off the last lines that have no extra room between them.
+fn pop_paragraph(edit lines: List<Element>) -> List<Element> {
+  expect not lines.is_empty()
+  var first = lines.size - 1
+  while first > 0 and lines[first].at("y") - lines[first - 1].at("y") == line_height { first -= 1 }
+  lines.split_off(first)
+}
+
+fn check_outcome(group: Str, unreachable: [Text], warnings: [List<Text>], total: Int) {
   var lines = elements(group, "text")
   expect lines.pop()?.text == "Total {stopwatch.clock(total)}"
+  full_width = elements(group, "rect")[0].at("width")
+  for parts in reverse warnings {
+    proofread.cell(pop_paragraph(edit lines), parts, " ", full_width)
+  }
+
   expect lines.is_empty() == unreachable.is_empty()
   if lines.is_empty() { return }
 
   label = "Unreachable: "
   lines[0].text = lines[0].text.strip_prefix(label) else panic("it has its label")
-  width = elements(group, "rect")[0].at("width") - lettering.width(label, 12)
-  proofread.cell(lines, unreachable, ", ", width)
+  proofread.cell(lines, unreachable, ", ", full_width - lettering.width(label, 12))
 }
 
 // Everything is inside the timeline's bounds, and no text touches another.
@@ -99,6 +116,17 @@ test "a timeline has the plan's rows, with bars to scale, whatever is in the nam
   named = samples.with_odd_names(samples.random_lineup(seed), seed, max_parts: each(0, 4, 60))
   car = samples.with_speeds(named, seed)
   check(car, samples.random_campaign(car, seed), each(900, 1400))
+}
+
+test "it names each dropped wait, however long the names are" (seed: Int) {
+  named = samples.with_odd_names(samples.random_lineup(seed), seed, max_parts: each(0, 4, 60))
+  car = samples.with_speeds(named, seed)
+  model = Model(car, 0)
+
+  // Waits for updates that are left out can't make a circle, so there's always a plan.
+  var updates = samples.with_after(samples.random_campaign(car, seed), seed)
+  for edit update in updates { update.after.retain(id => model.route(id) is none) }
+  check(car, updates, each(900, 1400))
 }
 
 test "the briefest bars are visible beside the longest" (seed: Int) {
