@@ -24,6 +24,7 @@
     bytes.
 12. No update starts until every planned update that its `after` names is done.
 13. `--out` never replaces a listing or a campaign, whatever its typos or encoding.
+14. For each name in a planned update's `after`, the plan either waits for it or says that it doesn't.
 
 ## Other rules
 - Both kinds of gateway that a route crosses are marked: one that has a stand-in, and more strongly,
@@ -69,4 +70,5 @@
 - A timeline's bar shows sending from an update's start until it's sent, including any pause.
 - Each part of a bar is at least 3 pixels wide, even the modem's sending, which takes no time. So the
   briefest are wider than scale. An update with no restart has no restarting part.
-- The timeline quotes and breaks its names, and its unreachable list, as the tables do.
+- The timeline quotes and breaks its names, its unreachable list and its dropped waits as the tables
+  do. If the names are very long, a line may also break before or after "goes ahead without".

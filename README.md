@@ -98,6 +98,14 @@ An update that a trim leaves out, as unreachable or not fitted, holds up nothing
 after B, and B is after C, then in a trim that leaves B out, **A waits for neither**. To have A wait
 for C there too, name both.
 
+The plan says so, with a line for each planned update whose own `after` names some that are left out:
+
+    Brakes goes ahead without "Radar, front", Camera
+
+These lines follow any unreachable list, and come before the total. They, and the names in each, go in
+campaign order. A controller that's listed under another name in some trims, such as Battery and
+Battery (Plus), is waited for in all of them only if `after` has both names.
+
 A name in `after` is refused if it isn't listed, has no update in this campaign, is repeated or is
 the update's own. So are lists that go round in a circle. These are mistakes whichever trims have
 those controllers, and under `--trim` too.
@@ -124,7 +132,7 @@ command exits with 1, though `--trim` can still plan the others:
 - The tables below the map give each route, and who would be cut off if each gateway failed.
 - With `--campaign`, a **timeline** below them has the plan's rows. A bar is thick and dark while the
   update is being sent, and thin and orange while the controller restarts. Each sheet has its own
-  time scale.
+  time scale. Below the rows are the plan's unreachable list, its dropped waits and its total.
 
 In the tables, the timeline, tooltips, `--routes` and `--plan`, a name is put in double quotes if it
 contains `,`, `>`, `[` or `]`, or begins with `"`. Inside the quotes each `"` is doubled, and a bus's
@@ -192,10 +200,11 @@ Only tested:
   - that no sheet covers another, and that `--trim` gives the same sheet as the whole page does
 - The text of `--routes`, and which of two equally short and fast routes is taken, against the same
   model.
-- The text of `--plan`, with the order of its rows, its unreachable list and its total, against a
-  model that follows every second and every byte.
-- The timeline, which the tests read back: its rows, its bars against the axis's labels, that no text
-  touches another or passes 1,400 pixels, and that the rest of the sheet is unchanged.
+- The text of `--plan`, with the order of its rows, its unreachable list, its dropped waits and its
+  total, against a model that follows every second and every byte.
+- The timeline, which the tests read back: its rows, its bars against the axis's labels, the lines
+  below them, that no text touches another or passes 1,400 pixels, and that the rest of the sheet is
+  unchanged.
 - That planning 150 updates takes under a second, however long they last and however long their
   `after` lists are. It takes about 0.01 seconds, though a picture still has to wait for its
   layout.

@@ -10,9 +10,13 @@ import ./traffic { Job }
 // The position is the update's in the campaign.
 pub data Row { job: Job, position: Size, times: Times = Times {} }
 
+// A planned update, and those in its `after` that the trim leaves out, in campaign order.
+pub data DroppedWait { controller: ControllerId, left_out: List<ControllerId> }
+
 pub data Plan {
-  rows: List<Row>,                  // by start, and then in campaign order
-  unreachable: List<ControllerId>,  // in campaign order
+  rows: List<Row>,                   // by start, and then in campaign order
+  unreachable: List<ControllerId>,   // in campaign order
+  dropped_waits: List<DroppedWait>,  // in campaign order
 }
 
 // In this order, the rows go slowest route first, with ties in campaign order, and have the times
@@ -127,7 +131,25 @@ pub fn Plan.new(car: Car, trim: TrimId, updates: [Update]) -> Plan {
   prove timed.map(row => row.job) == jobs and timed.map(row => row.times) == times
   prove take_turns(car, timed)
   prove every at, row in rows { timed[at].position == row.position }
-  Plan { rows: timed.sorted_by(row => (row.times.start, row.position)), unreachable }
+  Plan {
+    rows: timed.sorted_by(row => (row.times.start, row.position)),
+    unreachable,
+    dropped_waits: dropped_waits(updates, found),
+  }
+}
+
+fn dropped_waits(updates: [Update], to_controller: [Route?]) -> List<DroppedWait> {
+  unplanned = updates.map(update => update.controller).filter(id => to_controller[id] is none)
+  var waits = List<DroppedWait>()
+  for update in updates {
+    if to_controller[update.controller] is none { continue }
+    left_out = unplanned.filter(id => update.after.has(id))
+    if not left_out.is_empty() {
+      waits.push(DroppedWait { controller: update.controller, left_out })
+    }
+  }
+
+  waits
 }
 
 pub fn Plan.total(self) -> Int { @rows.map(row => row.times.done).max() else 0 }

@@ -52,5 +52,7 @@ pub fn write_plan(car: Car, trim: TrimId, plan: Plan) -> Text {
     report.add("Unreachable: {wording.list(car, plan.unreachable).text()}\n")
   }
 
+  for wait in plan.dropped_waits { report.add("{wording.dropped_wait(car, wait).text()}\n") }
+
   "{report}Total {clock(plan.total())}\n"
 }

@@ -142,15 +142,24 @@ fn Timeline.bars(self, times: Times) -> List<Html> {
   bars
 }
 
-// Says who's unreachable, and then the total.
+// Says who's unreachable, which waits were dropped, and then the total.
 fn Timeline.add_outcome(edit self, car: Car, plan: Plan) {
   var parts: List<Html> = [pen.rule(margin, @columns.right, @bottom)]
+  width = @columns.right - margin
+  var warnings = List<List<Text>>()
   if not plan.unreachable.is_empty() {
     label = "Unreachable: "
-    width = @columns.right - margin
     var lines = wording.list(car, plan.unreachable)
       .lines(font_size, width - lettering.width(label, font_size))
     lines[0] = "{label}{lines[0]}"
+    warnings.push(lines)
+  }
+
+  for wait in plan.dropped_waits {
+    warnings.push(wording.dropped_wait(car, wait).lines(font_size, width))
+  }
+
+  for lines in warnings {
     parts.append(footer.cell(margin, @bottom, width, lines, pen.alarm))
     @bottom += lines.size * line_height + row_padding
   }

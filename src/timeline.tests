@@ -129,6 +129,24 @@ test "it names each dropped wait, however long the names are" (seed: Int) {
   check(car, updates, each(900, 1400))
 }
 
+test "a long list of dropped waits breaks only after its commas" {
+  var car = samples.with_speeds(samples.sketch("0 ".repeat(42)), 0)
+  left_out = List<Size>.filled_by(40, at => at + 2)
+  for id in left_out {
+    car.controllers[id].name = "Door module {id}"
+    car.controllers[id].trims = []
+  }
+
+  var updates = left_out.map(controller => Update { controller, bytes: 1, restart: 0 })
+  updates.push(Update { controller: 1, bytes: 1, restart: 0, after: left_out.reversed() })
+  check(car, updates, 900)
+
+  picture: Html = "{Timeline(car, Plan(car, 0, updates), 0, 900).parts}"
+  lines = texts(groups(picture.xml(), "outcome")[0])
+  expect lines.size > 3 and lines[0].starts_with("C1 goes ahead without Door module 2, ")
+  expect lines[..lines.size - 2].all(line => line.ends_with(","))
+}
+
 test "the briefest bars are visible beside the longest" (seed: Int) {
   car = samples.with_speeds(samples.with_odd_names(samples.random_lineup(seed), seed), seed)
   var updates = samples.random_campaign(car, seed)

@@ -2,6 +2,7 @@
 import unicode
 import ./car { BusId, Car, ControllerId }
 import ./lettering
+import ./plan { DroppedWait }
 import ./routes { Hop }
 
 const marks = ascii_set(",>[]")
@@ -20,8 +21,9 @@ fn written(name: Str) -> Text {
 pub fn name(car: Car, id: ControllerId) -> Text { written(car.controllers[id].name) }
 pub fn bus(car: Car, id: BusId) -> Text { "[{written(car.buses[id])}]" }
 
-// A list or a route. Each item but the last is followed by the separator and a space.
-pub data Phrase { items: List<Text>, separator: Text = "" }
+// A list or a route, and any words that lead up to it. Each item but the last is followed by the
+// separator.
+pub data Phrase { lead: List<Text> = [], items: List<Text>, separator: Text = "" }
 
 pub fn list(car: Car, ids: [ControllerId]) -> Phrase {
   Phrase { items: ids.map(id => name(car, id)), separator: "," }
@@ -33,16 +35,21 @@ pub fn route(car: Car, hops: [Hop]) -> Phrase {
   Phrase { items, separator: " >" }
 }
 
-pub fn Phrase.text(self) -> Text { @items.join("{@separator} ") }
+pub fn dropped_wait(car: Car, wait: DroppedWait) -> Phrase {
+  Phrase { ..list(car, wait.left_out), lead: [name(car, wait.controller), "goes ahead without"] }
+}
+
+pub fn Phrase.text(self) -> Text { (@lead + [@items.join("{@separator} ")]).join(" ") }
 
 // Breaks the text between items, and inside one only if it's too wide by itself. A separator stays
 // with the item before it, even if that takes it past the end of the line.
 pub fn Phrase.lines(self, font_size: Int, line_width: Int) -> List<Text> {
   space = lettering.width(" ", font_size)
   var lines = List<Text>(), used = 0
-  for index, item in @items {
+  parts = @lead + @items
+  for index, item in parts {
     var pieces = if lettering.width(item, font_size) <= line_width { [item] } else { words(item) }
-    if index < @items.size - 1 { pieces[pieces.size - 1].add(@separator) }
+    if @lead.size <= index < parts.size - 1 { pieces[pieces.size - 1].add(@separator) }
     for piece in pieces {
       width = lettering.width(piece, font_size)
       if edit lines.last() is some(line) and used + space + width <= line_width {
