@@ -38,7 +38,19 @@ pub fn Model.new(car: Car, trim: Size) -> Model {
   }
 }
 
+// The blocks that Unicode sets aside for them, less the byte-order mark.
+pub fn is_hebrew_or_arabic(char: Char) -> Bool {
+  char is '\u{590}'..='\u{6ff}' | '\u{750}'..='\u{77f}' | '\u{870}'..='\u{8ff}'
+    or char is '\u{fb1d}'..='\u{fdff}' | '\u{fe70}'..='\u{fefe}'
+    or char is '\u{10e60}'..='\u{10e7f}' | '\u{10ec0}'..='\u{10eff}' | '\u{1ee00}'..='\u{1eeff}'
+}
+
 fn written(name: Str) -> Text {
+  mark = if name.chars.any(is_hebrew_or_arabic) { "\u{200e}" } else { "" }
+  "{mark}{quoted(name)}{mark}"
+}
+
+fn quoted(name: Str) -> Text {
   has_mark = [",", ">", "[", "]"].any(mark => name.contains(mark))
   if not has_mark and not readback.as_seen(name).starts_with(`"`) { return name }
   `"` + name.split('"').list().join(`""`) + `"`

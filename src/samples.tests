@@ -143,6 +143,8 @@ const name_parts: List<Text> = [
   "Door",
   " left rear door module",
   "网关",
+  "שער",
+  " ناقل ",
   "车身网关".repeat(12),  // A word that's too wide for any column
 ]
 
