@@ -4,6 +4,9 @@
 - Should `--out` spare more files? Rule 13 is kept by looking for the byte of `{`, as the owner asked.
   That misses a file that has lost every `{`, one that begins with `<svg`, and encodings that spell
   `{` in another way, such as EBCDIC and UTF-7.
+- Should names in other right-to-left scripts, such as Syriac, Thaana or N'Ko, get the left-to-right
+  marks too? The owner asked for Hebrew and Arabic alone, so they don't, and a viewer may reorder
+  their neighbors so that a list is misread.
 
 ## Rules that must always hold
 1. A dot appears wherever a controller joins a bus, and nowhere else.
@@ -42,7 +45,9 @@
 - Names match whatever their case, their invisible characters, the spaces at their ends, or the kind
   and number of spaces between their words. A name can't be blank or invisible, or contain control
   characters or marks that set the direction of text.
-- Names may be in Hebrew or Arabic, and are written with no marks to fix their direction.
+- Arabic digits, vowel signs and punctuation count as Arabic characters, and so call for the
+  left-to-right marks. A name that's broken over lines has one mark on its first and one on its last.
+  Names in error messages have none.
 - A name counts as beginning with `"`, and so is quoted, even if spaces or invisible characters come
   first. Nobody can see those, so rule 9 would fail otherwise.
 - A tooltip that has no route, as in `"Door, left": UNREACHABLE`, quotes its name like any other.

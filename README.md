@@ -138,8 +138,10 @@ In the tables, the timeline, tooltips, `--routes` and `--plan`, a name is put in
 contains `,`, `>`, `[` or `]`, or begins with `"`. Inside the quotes each `"` is doubled, and a bus's
 brackets go outside them, as in `Modem > ["CAN, rear"] > "Display, 15"""`.
 
-Names may be in Hebrew or Arabic. The map is right, but a viewer may reverse that part of a written
-route, as in `[Backbone] > [bus] < gateway`.
+In those same places, a name that has any Hebrew or Arabic character is written between two
+left-to-right marks (U+200E), so that what's beside it stays in order. They go outside its quotes and
+inside a bus's brackets, and take up no width. Titles and the map's own labels have none. A name in a
+listing or a campaign can't contain these marks, so **a name that you copy has to be rid of them**.
 
 ## What's proved, and what's tested
 
@@ -210,6 +212,8 @@ Only tested:
   layout.
 - That each list and route, on a sheet or in `--routes`, reads back into its names. The tests draw
   names that are full of commas, brackets, quotes and spaces.
+- That each Hebrew or Arabic name is between its marks, and that they move no column or line break.
+  No test shows them in a viewer.
 - How tidy the layout is. It comes from a search, which matches an exhaustive one's crossings on
   small networks, but may miss the best order on large ones. A car with 150 controllers takes about
   3 seconds. It can take 20 seconds or more if many controllers each join dozens of buses.

@@ -6,6 +6,24 @@ import ./plan { Plan, clock }
 import ./routes
 import ./wording
 
+// Lines up the columns as `unicode.format_table` would, but keeps the left-to-right marks.
+fn aligned(rows: [List<Text>]) -> Text {
+  var widths = List<Int>()
+  for row in rows {
+    widths.grow_to(row.size, 0)
+    for at, cell in row { widths[at] = max(widths[at], unicode.display_width(cell)) }
+  }
+
+  var text = ""
+  for row in rows {
+    for at, cell in row {
+      text.add(if at < row.size - 1 { unicode.pad_end(cell, widths[at] + 2) } else { "{cell}\n" })
+    }
+  }
+
+  text
+}
+
 pub fn write(car: Car, trim: TrimId) -> Text {
   found = routes.find(car, trim)
   var rows = List<List<Text>>()
@@ -23,7 +41,7 @@ pub fn write(car: Car, trim: TrimId) -> Text {
     })
   }
 
-  var report = "{car.title(trim)}\n{unicode.format_table(rows, [])}"
+  var report = "{car.title(trim)}\n{aligned(rows)}"
   for gateway, dependents in gateways.dependents(car, trim, found) {
     if dependents.cut_off.is_empty() { continue }
     names = wording.list(car, dependents.cut_off).text()
@@ -47,7 +65,7 @@ pub fn write_plan(car: Car, trim: TrimId, plan: Plan) -> Text {
     ])
   }
 
-  var report = "{car.title(trim)}\n{unicode.format_table(rows, [])}"
+  var report = "{car.title(trim)}\n{aligned(rows)}"
   if not plan.unreachable.is_empty() {
     report.add("Unreachable: {wording.list(car, plan.unreachable).text()}\n")
   }

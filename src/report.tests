@@ -1,3 +1,4 @@
+import random
 import ./listing
 import ./model { Model }
 import ./proofread
@@ -93,4 +94,13 @@ test "a reader sees either that each wait is kept or that it isn't, and never bo
       }
     }
   }
+}
+
+test "columns line up as the library's do, whatever is in the cells" (seed: Int) {
+  car = samples.with_odd_names(samples.random_lineup(seed), seed)
+  var cells = car.controllers.map(controller => controller.name)
+  cells.extend(["e\u{301}", "\u{2764}\u{fe0f}", "\u{1f468}\u{200d}\u{1f527}"])
+  var rng = random.new(seed)
+  rows = List.filled_by(rng.below(6), _ => rng.sample(cells, rng.between(2, 5)))
+  expect aligned(rows) == unicode.format_table(rows, [])
 }

@@ -5,7 +5,8 @@ import ./lettering
 import ./plan { DroppedWait }
 import ./routes { Hop }
 
-const marks = ascii_set(",>[]")
+const punctuation = ascii_set(",>[]")
+const left_to_right_mark = "\u{200e}"
 
 // A viewer shows nothing for the spaces and invisible characters that come before this one.
 fn first_visible(text: Str) -> Char? {
@@ -13,9 +14,21 @@ fn first_visible(text: Str) -> Char? {
 }
 
 // Puts a name in quotes if it could be taken for several, or for one that's in quotes already.
-fn written(name: Str) -> Text {
-  if name.find_in(marks) is none and first_visible(name) != '"' { return name }
+fn quoted(name: Str) -> Text {
+  if name.find_in(punctuation) is none and first_visible(name) != '"' { return name }
   `"` + name.replace(`"`, `""`) + `"`
+}
+
+// Arabic shares some of its signs with other scripts, so Unicode doesn't count those as its own.
+fn is_hebrew_or_arabic(char: Char) -> Bool {
+  unicode.script(char) is :hebrew | :arabic
+    or char is '\u{600}'..='\u{6ff}' | '\u{8e2}' | '\u{fd3e}' | '\u{fd3f}'
+}
+
+// The marks stop a viewer from reversing the names and numbers beside this one along with it.
+fn written(name: Str) -> Text {
+  if not name.chars.any(is_hebrew_or_arabic) { return quoted(name) }
+  "{left_to_right_mark}{quoted(name)}{left_to_right_mark}"
 }
 
 pub fn name(car: Car, id: ControllerId) -> Text { written(car.controllers[id].name) }

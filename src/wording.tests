@@ -1,5 +1,5 @@
 import ./campaign { Update }
-import ./model { is_hebrew_or_arabic }
+import ./model
 import ./page
 import ./plan { Plan }
 import ./readback { as_seen }
@@ -42,7 +42,7 @@ test "wherever text runs from right to left, marks fence it in with just its own
     expect parts.size % 2 == 1
     for at, part in parts {
       is_fenced = at % 2 == 1
-      expect part.chars.any(is_hebrew_or_arabic) == is_fenced
+      expect part.chars.any(model.is_hebrew_or_arabic) == is_fenced
       if is_fenced {
         expect readback.mentions(part, ",") is some([only]) and names.has(only.name)
       }
@@ -51,7 +51,7 @@ test "wherever text runs from right to left, marks fence it in with just its own
 }
 
 fn in_greek(text: Str) -> Text {
-  text.chars.map(char => if is_hebrew_or_arabic(char) { "λ" } else { "{char}" }).join("")
+  text.chars.map(char => if model.is_hebrew_or_arabic(char) { "λ" } else { "{char}" }).join("")
 }
 
 test "the marks take up no width, so columns and line breaks are as without them" (seed: Int) {
@@ -69,6 +69,6 @@ test "any Hebrew or Arabic character calls for the marks, and no other does" {
   for code in 0x20..0x20000 {
     char = Char.of(u32(code)) else continue
     if unicode.script(char) == :unknown or char.is_unsafe_to_print() { continue }
-    expect (code, written("A{char}").contains(mark)) == (code, is_hebrew_or_arabic(char))
+    expect (code, written("A{char}").contains(mark)) == (code, model.is_hebrew_or_arabic(char))
   }
 }
