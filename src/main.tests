@@ -1158,3 +1158,23 @@ test "a name that's copied with its marks is refused" with scenarios {
     "in the campaign: \"updates[0].controller\": {problem}",
   )
 }
+
+test "a message spells a bus's name plainly, though the JSON has escapes in it" with scenarios {
+  (spelling, name) = each((`T\u00fcr-CAN`, "Tür-CAN"), (`15\" LVDS`, `15" LVDS`))
+  source = wren.replace(`"Body CAN": 10000`, `"Body CAN": 0`).replace("Body CAN", spelling)
+  with_tool(() => {
+    expect run_command("- --routes", input: source) == CommandResult {
+      exit_code: 1,
+      stderr: "busmap: \"speeds.{name}\": must be 1 to 1000000000000\n",
+    }
+  })
+}
+
+test "and so it does a campaign's unknown field" with scenarios {
+  check_mistake(
+    wren,
+    spring.replace("restart", `d\u00e9lai`),
+    "--plan",
+    `in the campaign: "updates[0].délai": line 2: the name at column 46 isn't allowed here`,
+  )
+}
