@@ -66,6 +66,8 @@
 - `--out` refuses a file that it isn't allowed to read, and leaves an old file as it was if the run
   fails.
 - Speeds, bytes and restarts are written as plain digits, so `1000.0` and `1e3` are refused.
+- A message is one line, and gives a name in full, with its JSON escapes undone. A control character
+  in it is shown by its code, as in `\x0a`.
 - A campaign that isn't JSON is a mistake, and exits with 1, as such a listing does.
 - A circle of `after` lists alone is a mistake whichever trims are asked for. One that also takes a
   route is a mistake only in a trim that has that route and plans all of the circle's updates. It

@@ -185,7 +185,7 @@ their boxes, and the lines that their taps follow, apart in pixels. That the sea
 such a layout is only tested.
 
 Only tested:
-- Reading the listing and the campaign.
+- Reading the listing and the campaign, and that a message spells a name plainly, on one line.
 - That `--out` refuses to overwrite a listing or a campaign, with random typos, in UTF-8, UTF-16,
   UTF-32 and Latin-1. It's proved that the old file is checked before every save, but not that the
   check recognizes them.

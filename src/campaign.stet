@@ -2,6 +2,7 @@
 import json { Json }
 import ./car { Car, ControllerId }
 import ./circles
+import ./json_errors
 import ./listing { Mistake, Name, Names }
 
 const max_amount = 1_000_000_000_000
@@ -33,7 +34,8 @@ pub fn parse(car: Car, source: [u8]) -> List<Update> {
   }
 
   campaign = json.decode_strict<Campaign>(source) catch e {
-    fail Mistake { message: "in the campaign: {e.public_message()}" }
+    path = json_errors.full_path(e, source)
+    fail Mistake { message: "in the campaign: {json_errors.message(path, e)}" }
   }
 
   listed = campaign.updates

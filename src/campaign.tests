@@ -47,6 +47,13 @@ test "an unknown field is named, even if it's nothing like a known one" {
   expect mistake_with(`"updates"`, `"year": 1, "updates"`).starts_with(`in the campaign: "year": `)
 }
 
+test "it's named in full, even if escapes make the whole path long" {
+  field = `\u0416`.repeat(15)
+  source = `{"\u0075\u0070\u0064\u0061\u0074\u0065\u0073": [{"` + field + `": 1}]}`
+  expect mistake_with(spring, source)
+    .starts_with("in the campaign: \"updates[0].{"Ж".repeat(15)}\": ")
+}
+
 test "a campaign needs an update, and a listing that has speeds" {
   expect mistake_with(spring, `{"updates": []}`)
     == `in the campaign: "updates": needs at least one update`

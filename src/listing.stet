@@ -1,6 +1,7 @@
 // Reads the JSON file in which the update group lists a model's buses and controllers.
 import json { Json }
 import ./car { Car, Controller, Speed, name_key }
+import ./json_errors
 
 pub type Name = Text
   where not name_key(it).is_empty(), "can't be blank",
@@ -74,8 +75,10 @@ fn speeds_of(listing: Listing, buses: Names) -> List<Speed>? {
 
 pub fn parse(source: [u8]) -> Car {
   listing = json.decode_strict<Listing>(source) catch e {
-    // The error's own text doesn't say which bus a bad speed is for.
-    fail Mistake { message: if e.path.starts_with("speeds.") { e.public_message() } else { "{e}" } }
+    // The logged path doesn't say which bus a bad speed is for.
+    full = json_errors.full_path(e, source)
+    path = if full.starts_with("speeds.") { full } else { json_errors.unescaped(e.logged_path()) }
+    fail Mistake { message: json_errors.message(path, e) }
   }
 
   trims = Names("trim", listing.trims)

@@ -96,6 +96,13 @@ test "speeds have to name every bus once" {
   expect mistake_in_speeds(`"Backbone": 1, "Backbone": 1`) == `"speeds.Backbone": appears twice`
 }
 
+test "a long name isn't cut short in a message, even if another begins in the same way" {
+  start = each("Ж", "a.", "...").repeat(60)
+  spelling = start.replace("Ж", `\u0416`)
+  expect mistake_in_speeds("\"{spelling}1\": 1, \"{spelling}2\": 0, \"{spelling}3\": 1")
+    == "\"speeds.{start}2\": must be 1 to 1000000000000"
+}
+
 test "a speed is a whole number from 1 to a trillion" {
   expect mistake_in_speeds(`"Body CAN": ` + each("0", "-1", "1000000000001"))
     == `"speeds.Body CAN": must be 1 to 1000000000000`
