@@ -169,6 +169,8 @@ Proved, for each trim's plan of any campaign that has been read:
 - It has one row for each update that has a route, and no others. Each update follows its route.
 - No gateway, nor the modem, starts its update until every update that passes through it is done.
 - No update starts until every planned update that its `after` names is done.
+- Any other update of the campaign that a planned one is after is among that one's dropped waits. No
+  update that's planned is named there as left out.
 - The plan's times are those of a second-by-second run in which no bus carries more than its speed,
   and each update sends exactly its bytes.
 - In that run the updates take turns slowest route first, with ties in campaign order. One holds
@@ -176,8 +178,9 @@ Proved, for each trim's plan of any campaign that has been read:
 - The plan is refused only if some of its updates wait for each other in a circle.
 
 Those proofs don't cover how the answers are drawn or printed, or that each title is over the right
-trim's map or plan. They leave out a plan's total and its list of unreachable controllers. And they
-don't rule out a crash, or show that a run ends.
+trim's map or plan. They leave out a plan's total, its list of unreachable controllers, the order of
+its dropped waits, and that it lists no more of those than it should. And they don't rule out a crash,
+or show that a run ends.
 
 Checked before every picture is drawn: each bus has a row to itself, and no two controllers, with
 their taps, share a cell of the layout's grid. It's proved that any layout which passes also keeps

@@ -36,6 +36,12 @@ pub spec fn is_planned(job: Job, updates: [Update], to_controller: [Route?]) -> 
     and route == job.route
 }
 
+pub spec fn reports(waits: [DroppedWait], controller: Int, awaited: Int) -> Bool {
+  any wait in waits {
+    wait.controller == controller and any id in wait.left_out { id == awaited }
+  }
+}
+
 // Fails if `after` has a gateway go before an update that passes through it, even indirectly.
 pub fn Plan.new(car: Car, trim: TrimId, updates: [Update]) -> Plan {
   // The rows are for just those updates that have a route on this trim's map, and follow it.
@@ -83,6 +89,27 @@ pub fn Plan.new(car: Car, trim: TrimId, updates: [Update]) -> Plan {
     }
   }
 
+  // For each update that a planned one is after, the plan waits for it or says that it doesn't.
+  claim if succeeds {
+    every row in result.rows {
+      every awaited in updates {
+        if row.job.update.after.has(awaited.controller) {
+          reports(result.dropped_waits, row.job.update.controller, awaited.controller)
+            or any other in result.rows {
+              other.job.update == awaited and other.times.done <= row.times.start
+            }
+        }
+      }
+    }
+  }
+
+  // And it never says that of an update that it carries out.
+  claim if succeeds {
+    every wait in result.dropped_waits {
+      every row in result.rows { not wait.left_out.has(row.job.update.controller) }
+    }
+  }
+
   // It only fails if some of the updates that this trim plans could never start.
   claim if fails {
     any stuck: List<Job> {
@@ -120,6 +147,18 @@ pub fn Plan.new(car: Car, trim: TrimId, updates: [Update]) -> Plan {
   }
 
   rows.sort_by(row => (routes.speed(car, row.job.route), row.position))
+  prove every at in 1..rows.size { rows[at - 1].position != rows[at].position }
+  prove every at in 1..rows.size {
+    gain = routes.speed_of(car, rows[at].job.route) - routes.speed_of(car, rows[at - 1].job.route)
+    gain > 0 or (gain == 0 and rows[at - 1].position < rows[at].position)
+  }
+
+  prove every position, update in updates {
+    if found.get(update.controller) is some(some(_)) {
+      any row in rows { row.position == position }
+    }
+  }
+
   jobs = rows.map(row => row.job)
   times = schedule.run(car, jobs) catch deadlock {
     prove every job in jobs { is_planned(job, updates, found) }
@@ -131,17 +170,60 @@ pub fn Plan.new(car: Car, trim: TrimId, updates: [Update]) -> Plan {
   prove timed.map(row => row.job) == jobs and timed.map(row => row.times) == times
   prove take_turns(car, timed)
   prove every at, row in rows { timed[at].position == row.position }
-  Plan {
-    rows: timed.sorted_by(row => (row.times.start, row.position)),
-    unreachable,
-    dropped_waits: dropped_waits(updates, found),
+  prove every first in timed {
+    every second in timed {
+      if schedule.awaits(second.job, first.job) { first.times.done <= second.times.start }
+    }
   }
+
+  prove every position, update in updates {
+    if found.get(update.controller) is some(some(_)) {
+      any row in timed { row.position == position }
+    }
+  }
+
+  spec turns = timed
+  by_start = timed.sorted_by(row => (row.times.start, row.position))
+  prove every row in by_start { turns.has(row) }
+  prove every row in turns { by_start.has(row) }
+  prove every row in by_start { updates.get(row.position) == row.job.update }
+  Plan { rows: by_start, unreachable, dropped_waits: dropped_waits(updates, found) }
+}
+
+spec fn is_dropped(update: Update, awaited: ControllerId, to_controller: [Route?]) -> Bool {
+  update.after.has(awaited)
+    and to_controller.get(update.controller) is some(some(_))
+    and to_controller.get(awaited) is some(none)
 }
 
 fn dropped_waits(updates: [Update], to_controller: [Route?]) -> List<DroppedWait> {
+  claim every update in updates {
+    every awaited in updates {
+      if is_dropped(update, awaited.controller, to_controller) {
+        reports(result, update.controller, awaited.controller)
+      }
+    }
+  }
+
+  claim every wait in result {
+    every id in wait.left_out { to_controller.get(id) is some(none) }
+  }
+
   unplanned = updates.map(update => update.controller).filter(id => to_controller[id] is none)
   var waits = List<DroppedWait>()
-  for update in updates {
+  for at, update in updates {
+    invariant every seen in 0..at {
+      every awaited in updates {
+        if is_dropped(updates[seen], awaited.controller, to_controller) {
+          reports(waits, updates[seen].controller, awaited.controller)
+        }
+      }
+    }
+
+    invariant every wait in waits {
+      every id in wait.left_out { to_controller.get(id) is some(none) }
+    }
+
     if to_controller[update.controller] is none { continue }
     left_out = unplanned.filter(id => update.after.has(id))
     if not left_out.is_empty() {
