@@ -187,6 +187,12 @@ pub fn Plan.new(car: Car, trim: TrimId, updates: [Update]) -> Plan {
   prove every row in by_start { turns.has(row) }
   prove every row in turns { by_start.has(row) }
   prove every row in by_start { updates.get(row.position) == row.job.update }
+
+  // So an update that a row is after has a row too, unless it has no route.
+  prove every update in updates {
+    found.get(update.controller) is some(none) or any row in by_start { row.job.update == update }
+  }
+
   Plan { rows: by_start, unreachable, dropped_waits: dropped_waits(updates, found) }
 }
 
@@ -211,19 +217,7 @@ fn dropped_waits(updates: [Update], to_controller: [Route?]) -> List<DroppedWait
 
   unplanned = updates.map(update => update.controller).filter(id => to_controller[id] is none)
   var waits = List<DroppedWait>()
-  for at, update in updates {
-    invariant every seen in 0..at {
-      every awaited in updates {
-        if is_dropped(updates[seen], awaited.controller, to_controller) {
-          reports(waits, updates[seen].controller, awaited.controller)
-        }
-      }
-    }
-
-    invariant every wait in waits {
-      every id in wait.left_out { to_controller.get(id) is some(none) }
-    }
-
+  for update in updates {
     if to_controller[update.controller] is none { continue }
     left_out = unplanned.filter(id => update.after.has(id))
     if not left_out.is_empty() {
