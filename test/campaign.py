@@ -1,6 +1,6 @@
 #!/usr/bin/env python3
 # Plans long campaigns of 150 updates, each in under a second, and draws the longest. Also
-# refuses the longest circle.
+# refuses the longest circle, and reports the most dropped waits.
 import json
 import os
 import random
@@ -80,6 +80,16 @@ write_files([7], [[0]] * 150, sizes, restarts, [[(number + 1) % 150] for number 
 refused = subprocess.run([*COMMAND, "--plan"], capture_output=True, text=True)
 assert refused.returncode == 1 and refused.stdout == ""
 assert all(f'"ECU{number}"' in refused.stderr for number in range(150))
+
+# Half of the updates are unreachable, and each of the others is after all of those.
+write_files([7], [[0]] * 75 + [[]] * 75, sizes, restarts, [range(75, 150)] * 75)
+lost = ", ".join(f"ECU{number}" for number in range(75, 150))
+warnings = [f"Unreachable: {lost}", *(f"ECU{number} goes ahead without {lost}" for number in range(75))]
+before = cpu_seconds()
+assert run("--plan").splitlines()[2 + 75 : -1] == warnings
+assert cpu_seconds() - before < 1
+*lines, _total = ElementTree.fromstring(run()).findall(f".//{SVG}g[@class='outcome']/{SVG}text")
+assert " ".join(line.text for line in lines) == " ".join(warnings)
 
 # Half of the updates send at once, each on its own bus at the end of the same long route.
 trunk = [[0]] + [[bus, bus + 1] for bus in range(73)] + [list(range(73, 149))]
