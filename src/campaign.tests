@@ -48,10 +48,11 @@ test "an unknown field is named, even if it's nothing like a known one" {
 }
 
 test "it's named in full, even if escapes make the whole path long" {
-  field = `\u0416`.repeat(15)
-  source = `{"\u0075\u0070\u0064\u0061\u0074\u0065\u0073": [{"` + field + `": 1}]}`
-  expect mistake_with(spring, source)
-    .starts_with("in the campaign: \"updates[0].{"Ж".repeat(15)}\": ")
+  field = `\u0416`.repeat(each(15, 20))
+  escaped = each(0..=7)
+  list = "updates"[..escaped].char_list().map(char => `\u` + Int(char).hex(4)).join("")
+  expect mistake_with(spring, "\{\"{list}{"updates"[escaped..]}\": [\{\"{field}\": 1}]}")
+    .starts_with("in the campaign: \"updates[0].{field.replace(`\u0416`, "Ж")}\": ")
 }
 
 test "a campaign needs an update, and a listing that has speeds" {

@@ -1,19 +1,24 @@
 // Words the JSON library's errors. Its paths have each name as the file spells it, escapes and all,
 // and cut short if it's long.
 import json
+import unicode
 
 // The whole path of the value that's wrong, as in speeds.Tür-CAN.
 pub fn full_path(error: json.Error, source: [u8]) -> Text {
   unescaped(uncut_path(error, source) else error.path)
 }
 
-// Only a path's last name can be long. If that was cut, this takes all of it from the source.
+// Only a path's last name can be long. If that was cut, and so ends in three or more dots, this
+// takes all of it from the source.
 fn uncut_path(error: json.Error, source: [u8]) -> Text? {
-  kept = try error.path.strip_suffix("...")
+  if not error.path.ends_with("...") { return none }
   name = try string_before(source, try error.offset)
-  var last_step = kept
-  while not name.starts_with(last_step) { last_step = try last_step.cut('.').1 }
-  "{kept}{name[last_step.size..]}"
+  var last_step = error.path[..]
+  loop {
+    (kept, _) = unicode.split_suffix_where(last_step, char => char == '.')
+    if name.starts_with(kept) { return "{error.path.trim_suffix(last_step)}{name}" }
+    last_step = try last_step.cut('.').1
+  }
 }
 
 // The last string before this offset, as it's spelled. Before a field's value, that's its name.
