@@ -87,7 +87,8 @@ fn run(options: Options) {
 }
 
 fn report_error(exit_code: u8, message: Str) -> u8 {
-  io.report(exit_code, "busmap: {system.unquoted_line(message)}")
+  // unquoted_line escapes every control character but a tab.
+  io.report(exit_code, "busmap: {system.unquoted_line(message.replace("\t", `\x09`))}")
 }
 
 fn main() -> u8 {

@@ -1242,6 +1242,13 @@ test "and is one line with no control characters, whatever the name is" (name: T
   })
 }
 
+test "a tab in a message is shown by its code, as other control characters are" with scenarios {
+  with_campaign(wren, spring.replace("restart", `a\tb\nc`), () => {
+    check_failure("car.json --trim 'a\tb'", 2, `there's no trim "a\x09b", only Standard`)
+    expect run_command("car.json --campaign spring.json").stderr.contains(`.a\x09b\x0ac": `)
+  })
+}
+
 test "a field's own name is spelled plainly too" (seed: Int) with scenarios {
   var rng = random.new(seed), source = wren.replace("true", "1")
   for field in ["controllers", "forwards"] {
