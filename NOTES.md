@@ -1,12 +1,7 @@
 # Notes
 
 ## Open questions about the spec
-- Should `--out` spare more files? Rule 13 is kept by looking for the byte of `{`, as the owner asked.
-  That misses a file that has lost every `{`, one that begins with `<svg`, and encodings that spell
-  `{` in another way, such as EBCDIC and UTF-7.
-- Should names in other right-to-left scripts, such as Syriac, Thaana or N'Ko, get the left-to-right
-  marks too? The owner asked for Hebrew and Arabic alone, so they don't, and a viewer may reorder
-  their neighbors so that a list is misread.
+None.
 
 ## Rules that must always hold
 1. A dot appears wherever a controller joins a bus, and nowhere else.
@@ -26,7 +21,8 @@
 11. No bus carries more than its speed in any second, and each planned update sends exactly its
     bytes.
 12. No update starts until every planned update that its `after` names is done.
-13. `--out` never replaces a listing or a campaign, whatever its typos or encoding.
+13. `--out` never replaces a listing or a campaign, whatever its typos or encoding, so long as the
+    file has the byte for `{` and doesn't begin with `<svg`.
 14. For each name in a planned update's `after`, the plan either waits for it or says that it doesn't.
 
 ## Other rules

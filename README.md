@@ -18,6 +18,8 @@ that it can't read or write. An unreachable controller is a finding and not an e
 `--out` won't replace a file that may be a listing or a campaign, and exits with 2. That's any file
 with the byte for `{` anywhere in it, unless it begins with `<svg`. So other files that have a `{` are
 refused too, even a saved `--routes` or `--plan` with one in a name, and have to be deleted first.
+No other file is spared. So a listing is replaced if it has lost every `{`, begins with `<svg`, or is in
+an encoding that spells `{` in another way, such as EBCDIC or UTF-7.
 
 ## The listing
 
@@ -142,6 +144,8 @@ In those same places, a name that has any Hebrew or Arabic character is written 
 left-to-right marks (U+200E), so that what's beside it stays in order. They go outside its quotes and
 inside a bus's brackets, and take up no width. Titles and the map's own labels have none. A name in a
 listing or a campaign can't contain these marks, so **a name that you copy has to be rid of them**.
+Only Hebrew and Arabic names get the marks. A viewer may reorder what's beside a name in another
+right-to-left script, such as Syriac, Thaana or N'Ko, so a list that has one can be misread.
 
 ## What's proved, and what's tested
 
