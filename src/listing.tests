@@ -1,14 +1,14 @@
-const small: Str = embed "../examples/small.json"
+import ./samples { small_listing }
 
 // The message for the small example with one piece of it replaced.
 fn mistake_with(piece: Str, replacement: Str) -> Text {
-  expect small.contains(piece)
-  _ = parse(small.replace(piece, replacement)) catch mistake { return mistake.message }
+  expect small_listing.contains(piece)
+  _ = parse(small_listing.replace(piece, replacement)) catch mistake { return mistake.message }
   "no mistake"
 }
 
 test "names become positions" {
-  car = parse(small)
+  car = parse(small_listing)
   expect car.model == "Wren" and car.trims == ["Base", "Plus"] and car.modem == 0
   expect car.buses == ["Backbone", "Body CAN", "Door LIN"]
   expect car.controllers[4]
@@ -16,7 +16,7 @@ test "names become positions" {
 }
 
 test "a controller is in every trim and doesn't forward, unless it says otherwise" {
-  expect parse(small).controllers[3]
+  expect parse(small_listing).controllers[3]
     == Controller { name: "Lights", buses: [1, 2], forwards: false, trims: [0, 1] }
 }
 
@@ -26,7 +26,7 @@ test "a model that lists no trims has one" {
 }
 
 test "names match whatever their case" {
-  expect parse(small.replace(`"modem": "Modem"`, `"modem": "RADIO "`)).modem == 1
+  expect parse(small_listing.replace(`"modem": "Modem"`, `"modem": "RADIO "`)).modem == 1
 }
 
 test "a name that isn't listed is refused" {
@@ -69,7 +69,7 @@ test "a mistake in the JSON says where it is" {
 }
 
 test "damaged input is read or refused, and never panics" (position: u16, new_byte: u8?) {
-  var source = copy small.bytes
+  var source = copy small_listing.bytes
   index = Int(position) % source.size
   if new_byte is some(byte) { source[index] = byte } else { source.truncate(index) }
   _ = parse(source) catch mistake {
@@ -82,9 +82,9 @@ fn with_speeds(speeds: Str) -> Text { `"speeds": {` + speeds + `}, "modem":` }
 fn mistake_in_speeds(speeds: Str) -> Text { mistake_with(`"modem":`, with_speeds(speeds)) }
 
 test "speeds are optional, and may name the buses in any order and any case" {
-  expect parse(small).speeds is none
+  expect parse(small_listing).speeds is none
   speeds = with_speeds(`"door  lin": 1, "Backbone": 1000000000000, "Body CAN": 50`)
-  expect parse(small.replace(`"modem":`, speeds)).speeds == some([1_000_000_000_000, 50, 1])
+  expect parse(small_listing.replace(`"modem":`, speeds)).speeds == some([1_000_000_000_000, 50, 1])
 }
 
 test "speeds have to name every bus once" {

@@ -3,13 +3,46 @@ import json
 import random { Rng }
 import server/scenarios { CommandResult, read_file, read_file_bytes, run_command, write_file }
 import ./proofread
-import ./samples
+import ./samples { small_listing, spring_campaign, wren_listing }
 import ./svg
 
-const small: Str = embed "../examples/small.json"
+// The machine starts with the listing in car.json, and the campaign in spring.json.
+fn with_tool(source: Str = wren_listing, updates: Str = spring_campaign, scene: fn()) {
+  files = [("car.json", source.bytes), ("spring.json", updates.bytes)]
+  scenarios.run(main, autostart: false, files: files, scene)
+}
 
-fn with_tool(scene: fn()) {
-  scenarios.run(main, autostart: false, files: [("small.json", small)], scene)
+// What the command prints for this car, when nothing goes wrong. Call it inside `with_tool`.
+fn output_for(car: Car, options: Str = "") -> Text {
+  result = run_command("- {options}", input: samples.listing_of(car))
+  expect result.exit_code == 0 and result.stderr == ""
+  result.stdout
+}
+
+// The command prints nothing but this message. Call it inside `with_tool`.
+fn check_failure(arguments: Str, exit_code: u8, message: Str) {
+  expect run_command(arguments) == CommandResult { exit_code, stderr: "busmap: {message}\n" }
+}
+
+// The checks from here on each start a machine of their own.
+
+fn check_routes(source: Str, expected: Str) {
+  with_tool(() => {
+    expect run_command("- --routes", input: source) == CommandResult { stdout: expected }
+  })
+}
+
+fn check_plan(source: Str, updates: Str, expected: Str) {
+  with_tool(source, updates, () => {
+    expect run_command("car.json --campaign spring.json --plan")
+      == CommandResult { stdout: expected }
+  })
+}
+
+fn check_mistake(source: Str, updates: Str, options: Str, message: Str) {
+  with_tool(source, updates, () => {
+    check_failure("car.json --campaign spring.json {options}", 1, message)
+  })
 }
 
 const base_routes = """
@@ -35,11 +68,11 @@ const plus_routes = """
   """
 
 test "prints the routes of every trim, or of one" with scenarios {
-  with_tool(() => {
-    expect run_command("small.json --routes")
+  with_tool(small_listing, () => {
+    expect run_command("car.json --routes")
       == CommandResult { stdout: "{base_routes}\n\n{plus_routes}\n" }
-    expect run_command("small.json -r --trim plus") == CommandResult { stdout: "{plus_routes}\n" }
-    expect run_command("small.json --trim Max") == CommandResult {
+    expect run_command("car.json -r --trim plus") == CommandResult { stdout: "{plus_routes}\n" }
+    expect run_command("car.json --trim Max") == CommandResult {
       exit_code: 2,
       stderr: "busmap: there's no trim \"Max\", only Base, Plus\n",
     }
@@ -47,14 +80,14 @@ test "prints the routes of every trim, or of one" with scenarios {
 }
 
 test "reads a file or standard input" with scenarios {
-  with_tool(() => {
-    expect run_command("-", input: small) == run_command("small.json")
+  with_tool(small_listing, () => {
+    expect run_command("-", input: small_listing) == run_command("car.json")
   })
 }
 
 test "a mistake in the listing exits with 1, and a missing file with 2" with scenarios {
   with_tool(() => {
-    expect run_command("-", input: small.replace("Radio", "Door"))
+    expect run_command("-", input: small_listing.replace("Radio", "Door"))
       == CommandResult { exit_code: 1, stderr: "busmap: the controller \"Door\" is listed twice\n" }
     expect run_command("x")
       == CommandResult { exit_code: 2, stderr: "busmap: \"x\": no such file or folder\n" }
@@ -62,10 +95,10 @@ test "a mistake in the listing exits with 1, and a missing file with 2" with sce
 }
 
 test "draws a sheet for each trim, or for one, and prints or saves it" with scenarios {
-  with_tool(() => {
-    both = run_command("small.json").stdout
+  with_tool(small_listing, () => {
+    both = run_command("car.json").stdout
     expect both.starts_with("<svg ") and both.contains("Wren: Base") and both.contains("Wren: Plus")
-    expect run_command("small.json -t Plus -o plus.svg") == CommandResult {}
+    expect run_command("car.json -t Plus -o plus.svg") == CommandResult {}
     plus = read_file("plus.svg") else panic("it was saved")
     expect plus.contains("Wren: Plus") and not plus.contains("Wren: Base")
   })
@@ -84,8 +117,7 @@ const idle_gateways = """
   """
 
 test "of the gateways that no route crosses, only one that links others is spare" with scenarios {
-  with_tool(() => {
-    write_file("car.json", idle_gateways)
+  with_tool(idle_gateways, () => {
     expect run_command("car.json --out car.svg") == CommandResult {}
     sheets = svg.sheets(read_file("car.svg") else panic("it was saved"))
     expect sheets.map(sheet => svg.captions(sheet)) == [
@@ -113,17 +145,17 @@ test "of the gateways that no route crosses, only one that links others is spare
 const refusal = "--out would overwrite a file that may be a listing or a campaign"
 
 test "the listing isn't overwritten" with scenarios {
-  with_tool(() => {
-    expect run_command("small.json -o small.json")
+  with_tool(small_listing, () => {
+    expect run_command("car.json -o car.json")
       == CommandResult { exit_code: 2, stderr: "busmap: {refusal}\n" }
-    expect read_file("small.json") == small
+    expect read_file("car.json") == small_listing
   })
 }
 
 test "nor is it when it's piped in" with scenarios {
-  with_tool(() => {
-    result = run_command("- -o small.json", input: small)
-    expect read_file("small.json") == small and result.exit_code == 2
+  with_tool(small_listing, () => {
+    result = run_command("- -o car.json", input: small_listing)
+    expect read_file("car.json") == small_listing and result.exit_code == 2
   })
 }
 
@@ -142,12 +174,12 @@ test "no listing is ever replaced, whatever the command reads and writes" (seed:
     with scenarios {
   set_time_limit(120s)
   source = samples.listing_of(samples.random_car(seed, max_buses: 2, max_controllers: 3))
-  with_tool(() => {
+  with_tool(small_listing, () => {
     for saved in saved_forms(source) {
-      write_file("car.json", saved)
-      for arguments in ["-", "- --routes", "car.json", "small.json --routes"] {
-        result = run_command("{arguments} -o car.json", input: source)
-        expect read_file("car.json") == saved
+      write_file("saved.json", saved)
+      for arguments in ["-", "- --routes", "saved.json", "car.json --routes"] {
+        result = run_command("{arguments} -o saved.json", input: source)
+        expect read_file("saved.json") == saved
         expect result.exit_code != 0 and result.stdout == ""
       }
     }
@@ -189,12 +221,12 @@ test "nor is a listing or a campaign, whatever its typo or its encoding" (seed: 
   set_time_limit(120s)
   var rng = random.new(seed), car = samples.random_car(seed, max_buses: 2, max_controllers: 3)
   car.controllers[0].name = "Tür"
-  with_tool(() => {
+  with_tool(small_listing, () => {
     updates = samples.random_campaign(car, seed)
     for source in [samples.listing_of(car), samples.campaign_of(car, updates)] {
       for saved in encodings(with_typo(source, edit rng)) {
         write_file("input", saved)
-        result = run_command("small.json --routes -o input")
+        result = run_command("car.json --routes -o input")
         expect read_file_bytes("input") == saved
         expect result.exit_code == 2 and result.stdout == ""
       }
@@ -206,7 +238,7 @@ test "but any picture is, and so is any other file that has no brace" (seed: Int
   set_time_limit(120s)
   var car = samples.random_car(seed, max_buses: 2, max_controllers: 3)
   car.model = `{"controllers": []}`
-  with_tool(() => {
+  with_tool(small_listing, () => {
     routes = output_for(car, "--routes")
     for old_contents in [output_for(car), base_routes, "", "controllers", `"updates": []}`] {
       write_file("out", old_contents)
@@ -215,17 +247,10 @@ test "but any picture is, and so is any other file that has no brace" (seed: Int
 
     for old_contents in [routes, `{"name": "other"}`, " <svg>\{", "x".repeat(100_000) + "\{"] {
       write_file("out", old_contents)
-      check_failure("small.json --routes -o out", 2, refusal)
+      check_failure("car.json --routes -o out", 2, refusal)
       expect read_file("out") == old_contents
     }
   })
-}
-
-// What the command prints for this car, when nothing goes wrong.
-fn output_for(car: Car, options: Str = "") -> Text {
-  result = run_command("- {options}", input: samples.listing_of(car))
-  expect result.exit_code == 0 and result.stderr == ""
-  result.stdout
 }
 
 fn check_command(car: Car) {
@@ -346,12 +371,6 @@ test "so no two buses, controllers or trims look the same, and none looks blank"
   expect listing.parse(twin) fails listing.Mistake { .. }
   blank = source.replace(other, disguise("", edit rng))
   expect listing.parse(blank) fails listing.Mistake { .. }
-}
-
-fn check_routes(source: Str, expected: Str) {
-  with_tool(() => {
-    expect run_command("- --routes", input: source) == CommandResult { stdout: expected }
-  })
 }
 
 test "a name with a comma is quoted, so that it reads as one controller" with scenarios {
@@ -484,36 +503,8 @@ test "among equally short routes, the fastest wins" with scenarios {
     """)
 }
 
-const wren = """
-  \{"model": "Wren", "modem": "Modem",
-   "buses": ["Backbone", "Body CAN"],
-   "speeds": \{"Backbone": 100000, "Body CAN": 10000},
-   "controllers": [
-    \{"name": "Modem", "buses": ["Backbone"]},
-    \{"name": "Gateway", "buses": ["Backbone", "Body CAN"], "forwards": true},
-    \{"name": "Lights", "buses": ["Body CAN"]}]}
-  """
-
-const spring = """
-  \{"updates": [
-    \{"controller": "Gateway", "bytes": 250000, "restart": 30},
-    \{"controller": "Lights", "bytes": 600000}]}
-  """
-
-fn with_campaign(source: Str, updates: Str, scene: fn()) {
-  files = [("car.json", source), ("spring.json", updates)]
-  scenarios.run(main, autostart: false, files: files.map(x => (x.0, x.1.bytes)), scene)
-}
-
-fn check_plan(source: Str, updates: Str, expected: Str) {
-  with_campaign(source, updates, () => {
-    expect run_command("car.json --campaign spring.json --plan")
-      == CommandResult { stdout: expected }
-  })
-}
-
 test "a plan has a gateway wait for the update that crosses it" with scenarios {
-  check_plan(wren, spring, """
+  check_plan(wren_listing, spring_campaign, """
     Wren: Standard
     Controller  Start    Sent     Done     Slowest bus
     Lights      0:00:00  0:01:00  0:01:00  [Body CAN]
@@ -643,7 +634,7 @@ test "each trim has its own plan, and its own unreachable list" with scenarios {
 }
 
 test "a plan can be of one trim, and can be saved" with scenarios {
-  with_campaign(three_trims, five_updates, () => {
+  with_tool(three_trims, five_updates, () => {
     whole = run_command("- --campaign spring.json --plan", input: three_trims).stdout
     plans = ["Fleet", "base", "Plus"].map(trim => {
       expect run_command("car.json --campaign spring.json --plan -t {trim} -o out")
@@ -655,21 +646,17 @@ test "a plan can be of one trim, and can be saved" with scenarios {
   })
 }
 
-fn check_failure(arguments: Str, exit_code: u8, message: Str) {
-  expect run_command(arguments) == CommandResult { exit_code, stderr: "busmap: {message}\n" }
-}
-
 test "a mistake in a campaign or its speeds exits with 1, and an unreadable one with 2"
     with scenarios {
   command = "car.json --campaign spring.json {each("--plan", "")}"
-  with_campaign(wren, spring.replace("Lights", "Horn"), () => {
+  with_tool(wren_listing, spring_campaign.replace("Lights", "Horn"), () => {
     check_failure(command, 1, `the campaign names the controller "Horn", which isn't listed`)
     check_failure(command.replace("spring", "fall"), 2, `"fall.json": no such file or folder`)
 
-    write_file("spring.json", spring)
-    write_file("car.json", wren.replace(`"Backbone": 100000, `, ""))
+    write_file("spring.json", spring_campaign)
+    write_file("car.json", wren_listing.replace(`"Backbone": 100000, `, ""))
     check_failure(command, 1, `"speeds" lacks the bus "Backbone"`)
-    write_file("car.json", small)
+    write_file("car.json", small_listing)
     check_failure(command, 1, `the listing has no "speeds", which a campaign needs`)
   })
 }
@@ -681,18 +668,23 @@ test "--plan needs --campaign, and neither goes with --routes" with scenarios {
     ("--routes --campaign spring.json", "--routes can't be used"),
     ("--routes --campaign spring.json --plan", "--routes can't be used"),
   )
-  with_campaign(wren, spring, () => {
+  with_tool(() => {
     result = run_command("car.json {options}")
     expect result.exit_code == 2 and result.stdout == "" and result.stderr.contains(message)
   })
 }
 
 test "no campaign is replaced, whether or not it's the one that's read" with scenarios {
-  with_campaign(wren, spring, () => {
+  with_tool(() => {
     check_failure("car.json --campaign spring.json --plan --out spring.json", 2, refusal)
-    expect read_file("spring.json") == spring
+    expect read_file("spring.json") == spring_campaign
 
-    for saved in [spring, "\u{feff}{spring}", "// A comment\n{spring}", `{"updates": null}`] {
+    for saved in [
+      spring_campaign,
+      "\u{feff}{spring_campaign}",
+      "// A comment\n{spring_campaign}",
+      `{"updates": null}`,
+    ] {
       write_file("fall.json", saved)
       for options in ["", "--routes", "--campaign spring.json"] {
         check_failure("car.json {options} --out fall.json", 2, refusal)
@@ -703,8 +695,8 @@ test "no campaign is replaced, whether or not it's the one that's read" with sce
 }
 
 test "nor is one that lacks a comma" with scenarios {
-  with_campaign(wren, spring, () => {
-    fall = spring.replace("30},", "30}")
+  with_tool(() => {
+    fall = spring_campaign.replace("30},", "30}")
     write_file("fall.json", fall)
     result = run_command("car.json --campaign spring.json --out fall.json")
     expect read_file("fall.json") == fall
@@ -714,16 +706,16 @@ test "nor is one that lacks a comma" with scenarios {
 
 test "nor is a listing that has a # comment and is cut short" with scenarios {
   with_tool(() => {
-    draft = "# next year's car\n" + wren.cut_text(`"speeds"`).0
+    draft = "# next year's car\n" + wren_listing.cut_text(`"speeds"`).0
     write_file("draft.txt", draft)
-    result = run_command("- --routes --out draft.txt", input: wren)
+    result = run_command("- --routes --out draft.txt", input: wren_listing)
     expect read_file("draft.txt") == draft
     expect result.exit_code == 2 and result.stdout == "" and result.stderr.contains("listing")
   })
 }
 
 test "but an old picture is, even if it has a brace in it" with scenarios {
-  with_campaign(wren, spring, () => {
+  with_tool(() => {
     title = "<title>Wren \{draft}: update routes</title>"
     write_file("car.svg", "<svg xmlns=\"http://www.w3.org/2000/svg\">\n{title}\n</svg>\n")
     expect run_command("car.json --out car.svg") == CommandResult {}
@@ -733,7 +725,7 @@ test "but an old picture is, even if it has a brace in it" with scenarios {
 
 test "with --campaign, each sheet gains a timeline below its tables, and is otherwise the same"
     with scenarios {
-  with_campaign(three_trims, five_updates, () => {
+  with_tool(three_trims, five_updates, () => {
     expect run_command("car.json --campaign spring.json --out spring.svg") == CommandResult {}
     picture = read_file("spring.svg") else panic("it was saved")
     car = listing.parse(three_trims)
@@ -994,7 +986,7 @@ test "dropped waits go in campaign order, in the text and in the timeline" with 
 
     """)
 
-  with_campaign(source, updates, () => {
+  with_tool(source, updates, () => {
     picture = run_command("car.json --campaign spring.json").stdout
     expect svg.groups(picture, "outcome").map(group => svg.texts(group)) == [
       [
@@ -1005,12 +997,6 @@ test "dropped waits go in campaign order, in the text and in the timeline" with 
       ],
       ["Total 0:00:27"],
     ]
-  })
-}
-
-fn check_mistake(source: Str, updates: Str, options: Str, message: Str) {
-  with_campaign(source, updates, () => {
-    check_failure("car.json --campaign spring.json {options}", 1, message)
   })
 }
 
@@ -1058,7 +1044,7 @@ test "a clash with a gateway's wait is a mistake only in the trims that have it"
     """
   message = `in the trim "Plus", updates wait in a circle: `
     + `"Sensor, rain" is after "Roof", which passes on the update for "Sensor, rain"`
-  with_campaign(two_trims, updates, () => {
+  with_tool(two_trims, updates, () => {
     for options in ["--plan", "--plan --trim Plus", "", "--out out"] {
       check_failure("car.json --campaign spring.json {options}", 1, message)
     }
@@ -1082,7 +1068,7 @@ test "the timeline shows the times that `after` leads to" with scenarios {
       \{"controller": "Charger", "bytes": 3000, "restart": 5, "after": ["Battery manager"]},
       \{"controller": "Battery manager", "bytes": 2000, "restart": 15}]}
     """
-  with_campaign(electric, updates, () => {
+  with_tool(electric, updates, () => {
     picture = run_command("car.json --campaign spring.json").stdout
     expect svg.groups(picture, "update").map(group => svg.texts(group)) == [
       ["Battery manager", "0:00:00", "0:00:20", "0:00:35"],
@@ -1104,7 +1090,11 @@ test "a Hebrew name is between left-to-right marks, so its times stay in their c
     Total 0:01:33
 
     """
-  check_plan(wren.replace("Gateway", "שער"), spring.replace("Gateway", "שער"), with_marks(expected))
+  check_plan(
+    wren_listing.replace("Gateway", "שער"),
+    spring_campaign.replace("Gateway", "שער"),
+    with_marks(expected),
+  )
 }
 
 test "the marks go outside a name's quotes, and inside a bus's brackets" with scenarios {
@@ -1134,8 +1124,9 @@ test "the marks go outside a name's quotes, and inside a bus's brackets" with sc
 
 test "a sheet has them in its tables, tooltips and timeline, but not in its title or its map"
     with scenarios {
-  source = wren.replace("Wren", "דרור").replace("Gateway", "שער").replace("Body CAN", "ناقل")
-  with_campaign(source, spring.replace("Gateway", "שער"), () => {
+  source =
+    wren_listing.replace("Wren", "דרור").replace("Gateway", "שער").replace("Body CAN", "ناقل")
+  with_tool(source, spring_campaign.replace("Gateway", "שער"), () => {
     picture = run_command("car.json --campaign spring.json").stdout
     route = with_marks("Modem > [Backbone] > |שער| > [|ناقل|]")
     boxes = svg.groups(picture, "controller")
@@ -1151,10 +1142,15 @@ test "a sheet has them in its tables, tooltips and timeline, but not in its titl
 
 test "a name that's copied with its marks is refused" with scenarios {
   (name, problem) = (with_marks("|שער|"), "can't contain control characters")
-  check_mistake(wren.replace("Gateway", name), spring, "", "\"controllers[1].name\": {problem}")
   check_mistake(
-    wren.replace("Gateway", "שער"),
-    spring.replace("Gateway", name),
+    wren_listing.replace("Gateway", name),
+    spring_campaign,
+    "",
+    "\"controllers[1].name\": {problem}",
+  )
+  check_mistake(
+    wren_listing.replace("Gateway", "שער"),
+    spring_campaign.replace("Gateway", name),
     "",
     "in the campaign: \"updates[0].controller\": {problem}",
   )
@@ -1162,7 +1158,7 @@ test "a name that's copied with its marks is refused" with scenarios {
 
 test "a message spells a bus's name plainly, though the JSON has escapes in it" with scenarios {
   (spelling, name) = each((`T\u00fcr-CAN`, "Tür-CAN"), (`15\" LVDS`, `15" LVDS`))
-  source = wren.replace(`"Body CAN": 10000`, `"Body CAN": 0`).replace("Body CAN", spelling)
+  source = wren_listing.replace(`"Body CAN": 10000`, `"Body CAN": 0`).replace("Body CAN", spelling)
   with_tool(() => {
     expect run_command("- --routes", input: source) == CommandResult {
       exit_code: 1,
@@ -1173,10 +1169,10 @@ test "a message spells a bus's name plainly, though the JSON has escapes in it" 
 
 test "and so it does a campaign's unknown field" with scenarios {
   check_mistake(
-    wren,
-    spring.replace("restart", `d\u00e9lai`),
+    wren_listing,
+    spring_campaign.replace("restart", `d\u00e9lai`),
     "--plan",
-    `in the campaign: "updates[0].délai": line 2: the name at column 46 isn't allowed here`,
+    `in the campaign: "updates[0].délai": line 3: the name at column 48 isn't allowed here`,
   )
 }
 
@@ -1198,8 +1194,8 @@ fn spell(name: Str, edit rng: Rng) -> Text {
 // What the command says of each kind of mistake that involves this name, however it's spelled.
 fn messages_about(name: Str, edit rng: Rng) -> List<Text> {
   (first, second) = (spell(name, edit rng), spell(name, edit rng))
-  source = wren.replace(`"speeds"`, spell("speeds", edit rng))
-  updates = spring.replace(`"updates"`, spell("updates", edit rng))
+  source = wren_listing.replace(`"speeds"`, spell("speeds", edit rng))
+  updates = spring_campaign.replace(`"updates"`, spell("updates", edit rng))
   speed = `"Body CAN": 10000`
   inputs: List<(Text, Text)> = [
     (source.replace(speed, "{first} :\n0"), updates),
@@ -1243,17 +1239,17 @@ test "and is one line with no control characters, whatever the name is" (name: T
 }
 
 test "a tab in a message is shown by its code, as other control characters are" with scenarios {
-  with_campaign(wren, spring.replace("restart", `a\tb\nc`), () => {
+  with_tool(wren_listing, spring_campaign.replace("restart", `a\tb\nc`), () => {
     check_failure("car.json --trim 'a\tb'", 2, `there's no trim "a\x09b", only Standard`)
     expect run_command("car.json --campaign spring.json").stderr.contains(`.a\x09b\x0ac": `)
   })
 }
 
 test "a field's own name is spelled plainly too" (seed: Int) with scenarios {
-  var rng = random.new(seed), source = wren.replace("true", "1")
+  var rng = random.new(seed), source = wren_listing.replace("true", "1")
   for field in ["controllers", "forwards"] {
     source = source.replace("\"{field}\"", spell(field, edit rng))
   }
 
-  check_mistake(source, spring, "", `"controllers[1].forwards": must be true or false`)
+  check_mistake(source, spring_campaign, "", `"controllers[1].forwards": must be true or false`)
 }

@@ -1,4 +1,4 @@
-// Cars for the other modules' tests.
+// Cars and campaigns for the other modules' tests.
 import json { Json }
 import random
 import ./campaign { Update }
@@ -7,7 +7,9 @@ import ./layout { Layout }
 import ./listing
 import ./packing
 
-const small_listing: Str = embed "../examples/small.json"
+pub const small_listing: Str = embed "../examples/small.json"
+pub const wren_listing: Str = embed "../examples/wren.json"
+pub const spring_campaign: Str = embed "../examples/spring.json"
 const kestrel_listing: Str = embed "../examples/kestrel.json"
 
 pub fn small() -> Car { listing.parse(small_listing) }
