@@ -27,7 +27,7 @@ test "numbers may be at either end of their ranges" {
   expect parse_with("30", "{restart}")[0].restart == restart
 }
 
-test "any other number is refused" {
+test "bytes or a restart that's out of range, or isn't a whole number, is refused" {
   expect mistake_with("60", each("0", "1000000000001"))
     == `in the campaign: "updates[1].bytes": must be 1 to 1000000000000`
   expect mistake_with("30", each("-1", "1000000000001"))
@@ -47,7 +47,7 @@ test "an unknown field is named, even if it's nothing like a known one" {
   expect mistake_with(`"updates"`, `"year": 1, "updates"`).starts_with(`in the campaign: "year": `)
 }
 
-test "it's named in full, even if escapes make the whole path long" {
+test "an unknown field is named in full, even if escapes make the whole path long" {
   field = `\u0416`.repeat(each(15, 20))
   escaped = each(0..=7)
   list = "updates"[..escaped].char_list().map(char => `\u` + Int(char).hex(4)).join("")

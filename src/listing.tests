@@ -46,7 +46,7 @@ test "a repeated name is refused" {
     == `"Mirror" names the bus "Door LIN" twice`
 }
 
-test "so is one that's repeated with a difference that can't be seen" {
+test "a name that's repeated with a difference that can't be seen is refused" {
   twin = each("Body  CAN", "Body\u{a0}CAN", "Body CAN\u{200b}")
   expect mistake_with(`"Backbone", "Body CAN", `, "\"Backbone\", \"Body CAN\", \"{twin}\", ")
     == "the bus \"{twin}\" is listed twice"

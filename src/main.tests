@@ -144,7 +144,7 @@ test "of the gateways that no route crosses, only one that links others is spare
 
 const refusal = "--out would overwrite a file that may be a listing or a campaign"
 
-test "the listing isn't overwritten" with scenarios {
+test "--out doesn't replace the listing that's being read" with scenarios {
   with_tool(small_listing, () => {
     expect run_command("car.json -o car.json")
       == CommandResult { exit_code: 2, stderr: "busmap: {refusal}\n" }
@@ -152,7 +152,7 @@ test "the listing isn't overwritten" with scenarios {
   })
 }
 
-test "nor is it when it's piped in" with scenarios {
+test "--out doesn't replace the listing when that's piped in" with scenarios {
   with_tool(small_listing, () => {
     result = run_command("- -o car.json", input: small_listing)
     expect read_file("car.json") == small_listing and result.exit_code == 2
@@ -216,7 +216,7 @@ fn encodings(source: Str) -> List<List<u8>> {
   found
 }
 
-test "nor is a listing or a campaign, whatever its typo or its encoding" (seed: Int)
+test "--out spares a listing or a campaign that has a typo, in any common encoding" (seed: Int)
     with scenarios {
   set_time_limit(120s)
   var rng = random.new(seed), car = samples.random_car(seed, max_buses: 2, max_controllers: 3)
@@ -234,7 +234,8 @@ test "nor is a listing or a campaign, whatever its typo or its encoding" (seed: 
   })
 }
 
-test "but any picture is, and so is any other file that has no brace" (seed: Int) with scenarios {
+test "--out replaces any picture and any file that has no brace, but no other file" (seed: Int)
+    with scenarios {
   set_time_limit(120s)
   var car = samples.random_car(seed, max_buses: 2, max_controllers: 3)
   car.model = `{"controllers": []}`
@@ -276,13 +277,12 @@ test "a real car's sheets and reports are right, together or under --trim" with 
   check_command(each(samples.small(), samples.kestrel()))
 }
 
-test "so are any car's" (seed: Int) with scenarios {
+test "any car's sheets and reports are right, together or under --trim" (seed: Int) with scenarios {
   set_time_limit(120s)
   check_command(samples.random_lineup(seed, max_buses: 5, max_extras: 7))
 }
 
-test "so are those of a tangled car, whose taps have to hop even in the best layout"
-    with scenarios {
+test "a tangled car's sheets and reports are right, though its taps have to hop" with scenarios {
   set_time_limit(120s)
 
   // Five buses that are each linked to all the others can't be drawn without a crossing.
@@ -362,7 +362,7 @@ test "names that look the same are one name, wherever they're mentioned" (seed: 
   })
 }
 
-test "so no two buses, controllers or trims look the same, and none looks blank" (seed: Int) {
+test "no two buses, controllers or trims look the same, and none looks blank" (seed: Int) {
   var rng = random.new(seed)
   source = samples.listing_of(spaced_car())
   name = each("Body CAN", "Head Unit", "Top Line")
@@ -395,7 +395,8 @@ test "a name with a comma is quoted, so that it reads as one controller" with sc
     """)
 }
 
-test "so is one with a bracket or a >, and a bus's brackets go outside its quotes" with scenarios {
+test "a name with a bracket or a > is quoted, and a bus's brackets go outside its quotes"
+    with scenarios {
   source = """
     \{"model": "Wren", "modem": "Modem [5G]", "buses": ["Backbone", "CAN, rear", "LIN 2]"],
      "controllers": [
@@ -694,7 +695,7 @@ test "no campaign is replaced, whether or not it's the one that's read" with sce
   })
 }
 
-test "nor is one that lacks a comma" with scenarios {
+test "--out doesn't replace a campaign that lacks a comma" with scenarios {
   with_tool(() => {
     fall = spring_campaign.replace("30},", "30}")
     write_file("fall.json", fall)
@@ -704,7 +705,7 @@ test "nor is one that lacks a comma" with scenarios {
   })
 }
 
-test "nor is a listing that has a # comment and is cut short" with scenarios {
+test "--out doesn't replace a listing that has a # comment and is cut short" with scenarios {
   with_tool(() => {
     draft = "# next year's car\n" + wren_listing.cut_text(`"speeds"`).0
     write_file("draft.txt", draft)
@@ -714,7 +715,7 @@ test "nor is a listing that has a # comment and is cut short" with scenarios {
   })
 }
 
-test "but an old picture is, even if it has a brace in it" with scenarios {
+test "--out replaces an old picture, even if it has a brace in it" with scenarios {
   with_tool(() => {
     title = "<title>Wren \{draft}: update routes</title>"
     write_file("car.svg", "<svg xmlns=\"http://www.w3.org/2000/svg\">\n{title}\n</svg>\n")
@@ -789,7 +790,7 @@ test "an update waits for one that it's after, restart included" with scenarios 
     """)
 }
 
-test "one may be after several, and others use its bus meanwhile" with scenarios {
+test "an update may be after several, and others use its bus meanwhile" with scenarios {
   updates = """
     \{"updates": [
       \{"controller": "Charger", "bytes": 500, "restart": 2, "after": [" battery  MANAGER", "Lights"]},
@@ -834,7 +835,8 @@ test "a gateway or the modem waits for its `after` as well as for what it passes
     """)
 }
 
-test "once it's ready, a slower route takes its turn ahead of one under way" with scenarios {
+test "once it's ready, an update on a slower route takes its turn ahead of one under way"
+    with scenarios {
   source = """
     \{"model": "Wren", "modem": "Modem",
      "buses": ["Backbone", "Body CAN"],
@@ -1014,7 +1016,7 @@ test "an update can't be after a controller that has no update" with scenarios {
   )
 }
 
-test "nor can it be after itself" with scenarios {
+test "an update can't be after itself" with scenarios {
   updates = """
     \{"updates": [
       \{"controller": "Motor", "bytes": 2000},
@@ -1097,7 +1099,7 @@ test "a Hebrew name is between left-to-right marks, so its times stay in their c
   )
 }
 
-test "the marks go outside a name's quotes, and inside a bus's brackets" with scenarios {
+test "left-to-right marks go outside a name's quotes, and inside a bus's brackets" with scenarios {
   source = """
     \{"model": "Wren", "modem": "Modem", "buses": ["Backbone", "ناقل"],
      "controllers": [
@@ -1122,7 +1124,7 @@ test "the marks go outside a name's quotes, and inside a bus's brackets" with sc
   check_routes(source, with_marks(expected))
 }
 
-test "a sheet has them in its tables, tooltips and timeline, but not in its title or its map"
+test "tables, tooltips and timelines have left-to-right marks, but titles and maps don't"
     with scenarios {
   source =
     wren_listing.replace("Wren", "דרור").replace("Gateway", "שער").replace("Body CAN", "ناقل")
@@ -1140,7 +1142,7 @@ test "a sheet has them in its tables, tooltips and timeline, but not in its titl
   })
 }
 
-test "a name that's copied with its marks is refused" with scenarios {
+test "a name that's copied with its left-to-right marks is refused" with scenarios {
   (name, problem) = (with_marks("|שער|"), "can't contain control characters")
   check_mistake(
     wren_listing.replace("Gateway", name),
@@ -1167,7 +1169,8 @@ test "a message spells a bus's name plainly, though the JSON has escapes in it" 
   })
 }
 
-test "and so it does a campaign's unknown field" with scenarios {
+test "a message spells a campaign's unknown field plainly, though it has escapes in it"
+    with scenarios {
   check_mistake(
     wren_listing,
     spring_campaign.replace("restart", `d\u00e9lai`),
@@ -1225,8 +1228,10 @@ test "any message has the whole name in it, however the JSON spells it" (seed: I
   })
 }
 
-test "and is one line with no control characters, whatever the name is" (name: Text, seed: Int)
-    with scenarios {
+test "a message is one line with no control characters, whatever name it gives" (
+  name: Text,
+  seed: Int,
+) with scenarios {
   set_time_limit(120s)
   var rng = random.new(seed)
   controls = ["", "\n", "\r", "\u{1b}[2J", "\u{7f}", "\u{85}", "\u{2028}", "\u{202e}"]
@@ -1245,7 +1250,8 @@ test "a tab in a message is shown by its code, as other control characters are" 
   })
 }
 
-test "a field's own name is spelled plainly too" (seed: Int) with scenarios {
+test "a message spells a known field plainly, however the JSON spells it" (seed: Int)
+    with scenarios {
   var rng = random.new(seed), source = wren_listing.replace("true", "1")
   for field in ["controllers", "forwards"] {
     source = source.replace("\"{field}\"", spell(field, edit rng))

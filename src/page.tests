@@ -33,13 +33,13 @@ test "every sheet of any car is right, and none covers another" (seed: Int) {
   }
 }
 
-test "so is a sheet whose routes are chosen by speed" (seed: Int) {
+test "a sheet is right when its routes are chosen by speed" (seed: Int) {
   car = samples.with_speeds(samples.random_car(seed), seed)
   proofread.page(car, [0], draw(car, samples.quick_layout(car), [0]))
 }
 
 // Random cars seldom have routes this long, or all of these roles at once.
-test "so is a sheet with every kind of box, and with more gateways in a row than there are colors" {
+test "a sheet is right with every kind of box, and more gateways in a row than there are colors" {
   var car = samples.sketch("0 01* 01* 12* 23* 34* 45* 5 6 0")
   car.controllers[9].trims = []
   proofread.page(car, [0], draw(car, samples.quick_layout(car), [0]))

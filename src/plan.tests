@@ -64,7 +64,9 @@ test "any plan is the one that comes of following every second" (seed: Int) {
   check_plans(samples.random_tree(seed, 12), seed)
 }
 
-test "so is a real car's" { check_plans(samples.kestrel(), each(0..5)) }
+test "a real car's plan is the one that comes of following every second" {
+  check_plans(samples.kestrel(), each(0..5))
+}
 
 fn ten_bytes(controller: Size, after: List<Size> = []) -> Update {
   Update { controller, bytes: 10, restart: 0, after }
@@ -96,7 +98,7 @@ test "an update waits out the restart of one that it's after, and leaves the bus
   ]
 }
 
-test "one that's after an update that's left out waits neither for it nor for what it's after" {
+test "an update that's after one that's left out waits neither for it nor for what it's after" {
   car = Car { ..samples.small(), speeds: some([10, 10, 10]) }
   (radio, lights, door, mirror) = (1, 3, 4, 5)
   left_out = each(door, mirror)
@@ -119,7 +121,7 @@ test "an update can't be after a gateway on its route, or after the modem" {
       + "\"C3\" is after \"C{sender}\", which passes on the update for \"C3\""
 }
 
-test "nor can two updates each be after the other's gateway" {
+test "two updates can't each be after the other's gateway" {
   car = Car { ..samples.sketch("0 01* 02* 1 2 0"), speeds: some([10, 10, 10]) }
   updates = [
     ten_bytes(5, after: [3]),
@@ -133,7 +135,7 @@ test "nor can two updates each be after the other's gateway" {
       + `for "C4", which is after "C1", which passes on the update for "C3"`
 }
 
-test "but one can be after a gateway that its route doesn't cross" {
+test "an update can be after a gateway that its route doesn't cross" {
   car = Car { ..samples.sketch("0 01* 01* 1"), speeds: some([10, 10]) }
   (backup, lights) = (2, 3)
   expect timed(Plan(car, 0, [ten_bytes(lights, after: [backup]), ten_bytes(backup)])) == [

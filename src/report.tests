@@ -12,7 +12,7 @@ test "the report has each route, and just the gateways that are the only way" (s
   }
 }
 
-test "so does the report of a car with marks and spaces in its names" (seed: Int) {
+test "the report is right whatever marks and spaces are in its names" (seed: Int) {
   car = samples.with_odd_names(samples.random_lineup(seed), seed)
   proofread.report(car, 0, write(car, 0))
 }
@@ -24,7 +24,9 @@ test "with speeds, each route is the fastest of the shortest" (seed: Int) {
   }
 }
 
-test "every list and route in it reads back into the names that it was made from" (seed: Int) {
+test "every list and route in a report reads back into the names that it was made from" (
+  seed: Int,
+) {
   plain = samples.random_lineup(seed)
   twins = Twins { plain, odd: samples.with_odd_names(plain, seed) }
   (plain_report, odd_report) = (write(plain, 0), write(twins.odd, 0))

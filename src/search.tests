@@ -50,7 +50,7 @@ test "a tangled network gets the fewest crossings possible" {
   expect flaws(car, arrange(car)).0 == fewest_crossings(car)
 }
 
-test "so does any small network" {
+test "any small network gets the fewest crossings possible" {
   car = samples.random_car(each(0..40), max_buses: 4, max_controllers: 6)
   expect flaws(car, arrange(car)).0 == fewest_crossings(car)
 }

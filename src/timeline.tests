@@ -118,7 +118,7 @@ test "a timeline has the plan's rows, with bars to scale, whatever is in the nam
   check(car, samples.random_campaign(car, seed), each(900, 1400))
 }
 
-test "it names each dropped wait, however long the names are" (seed: Int) {
+test "a timeline names each dropped wait, however long the names are" (seed: Int) {
   named = samples.with_odd_names(samples.random_lineup(seed), seed, max_parts: each(0, 4, 60))
   car = samples.with_speeds(named, seed)
   model = Model(car, 0)

@@ -54,7 +54,7 @@ fn in_greek(text: Str) -> Text {
   text.chars.map(char => if model.is_hebrew_or_arabic(char) { "λ" } else { "{char}" }).join("")
 }
 
-test "the marks take up no width, so columns and line breaks are as without them" (seed: Int) {
+test "left-to-right marks take up no width, so they move no column or line break" (seed: Int) {
   car = odd_car(seed)
   var twin = copy car
   for edit bus in twin.buses { bus = in_greek(bus) }
@@ -65,7 +65,7 @@ test "the marks take up no width, so columns and line breaks are as without them
     == passages(twin, updates)
 }
 
-test "any Hebrew or Arabic character calls for the marks, and no other does" {
+test "any Hebrew or Arabic character calls for left-to-right marks, and no other does" {
   for code in 0x20..0x20000 {
     char = Char.of(u32(code)) else continue
     if unicode.script(char) == :unknown or char.is_unsafe_to_print() { continue }
