@@ -1,32 +1,33 @@
-// These tests run the real main on a simulated machine.
+// Runs the real main on a simulated machine. The tests here are of its arguments and exit codes,
+// and each other subject has a file in command/, which uses these helpers.
 import json
 import random { Rng }
-import server/scenarios { CommandResult, read_file, read_file_bytes, run_command, write_file }
+import server/scenarios { CommandResult, read_file, run_command, write_file }
 import ./proofread
 import ./samples { small_listing, spring_campaign, wren_listing }
 import ./svg
 
 // The machine starts with the listing in car.json, and the campaign in spring.json.
-fn with_tool(source: Str = wren_listing, updates: Str = spring_campaign, scene: fn()) {
+pub fn with_tool(source: Str = wren_listing, updates: Str = spring_campaign, scene: fn()) {
   files = [("car.json", source.bytes), ("spring.json", updates.bytes)]
   scenarios.run(main, autostart: false, files: files, scene)
 }
 
 // What the command prints for this car, when nothing goes wrong. Call it inside `with_tool`.
-fn output_for(car: Car, options: Str = "") -> Text {
+pub fn output_for(car: Car, options: Str = "") -> Text {
   result = run_command("- {options}", input: samples.listing_of(car))
   expect result.exit_code == 0 and result.stderr == ""
   result.stdout
 }
 
 // The command prints nothing but this message. Call it inside `with_tool`.
-fn check_failure(arguments: Str, exit_code: u8, message: Str) {
+pub fn check_failure(arguments: Str, exit_code: u8, message: Str) {
   expect run_command(arguments) == CommandResult { exit_code, stderr: "busmap: {message}\n" }
 }
 
 // The checks from here on each start a machine of their own.
 
-fn check_routes(source: Str, expected: Str) {
+pub fn check_routes(source: Str, expected: Str) {
   with_tool(() => {
     expect run_command("- --routes", input: source) == CommandResult { stdout: expected }
   })
@@ -42,40 +43,6 @@ fn check_plan(source: Str, updates: Str, expected: Str) {
 fn check_mistake(source: Str, updates: Str, options: Str, message: Str) {
   with_tool(source, updates, () => {
     check_failure("car.json --campaign spring.json {options}", 1, message)
-  })
-}
-
-const base_routes = """
-  Wren: Base
-  Modem    modem
-  Radio    0 gateways   Modem > [Backbone]
-  Gateway  0 gateways   Modem > [Backbone]
-  Lights   1 gateway    Modem > [Backbone] > Gateway > [Body CAN]
-  Mirror   unreachable
-  Gateway is the only way to Lights
-  """
-
-const plus_routes = """
-  Wren: Plus
-  Modem    modem
-  Radio    0 gateways  Modem > [Backbone]
-  Gateway  0 gateways  Modem > [Backbone]
-  Lights   1 gateway   Modem > [Backbone] > Gateway > [Body CAN]
-  Door     1 gateway   Modem > [Backbone] > Gateway > [Body CAN]
-  Mirror   2 gateways  Modem > [Backbone] > Gateway > [Body CAN] > Door > [Door LIN]
-  Gateway is the only way to Lights, Door, Mirror
-  Door is the only way to Mirror
-  """
-
-test "prints the routes of every trim, or of one" with scenarios {
-  with_tool(small_listing, () => {
-    expect run_command("car.json --routes")
-      == CommandResult { stdout: "{base_routes}\n\n{plus_routes}\n" }
-    expect run_command("car.json -r --trim plus") == CommandResult { stdout: "{plus_routes}\n" }
-    expect run_command("car.json --trim Max") == CommandResult {
-      exit_code: 2,
-      stderr: "busmap: there's no trim \"Max\", only Base, Plus\n",
-    }
   })
 }
 
@@ -138,118 +105,6 @@ test "of the gateways that no route crosses, only one that links others is spare
         Roof       1 gateway   Modem > [Backbone] > Gateway > [Body CAN]
 
         """,
-    }
-  })
-}
-
-const refusal = "--out would overwrite a file that may be a listing or a campaign"
-
-test "--out doesn't replace the listing that's being read" with scenarios {
-  with_tool(small_listing, () => {
-    expect run_command("car.json -o car.json")
-      == CommandResult { exit_code: 2, stderr: "busmap: {refusal}\n" }
-    expect read_file("car.json") == small_listing
-  })
-}
-
-test "--out doesn't replace the listing when that's piped in" with scenarios {
-  with_tool(small_listing, () => {
-    result = run_command("- -o car.json", input: small_listing)
-    expect read_file("car.json") == small_listing and result.exit_code == 2
-  })
-}
-
-// What a file that holds this listing may look like on someone's disk.
-fn saved_forms(source: Str) -> List<Text> {
-  [
-    source,
-    "\u{feff}\r\n{source}\r\n",
-    source.replace(`"modem"`, `"modme"`),
-    source.replace(`"modem"`, `"model"`),
-    "// A comment that's stripped on the way in\n{source}",
-  ]
-}
-
-test "no listing is ever replaced, whatever the command reads and writes" (seed: Int)
-    with scenarios {
-  set_time_limit(120s)
-  source = samples.listing_of(samples.random_car(seed, max_buses: 2, max_controllers: 3))
-  with_tool(small_listing, () => {
-    for saved in saved_forms(source) {
-      write_file("saved.json", saved)
-      for arguments in ["-", "- --routes", "saved.json", "car.json --routes"] {
-        result = run_command("{arguments} -o saved.json", input: source)
-        expect read_file("saved.json") == saved
-        expect result.exit_code != 0 and result.stdout == ""
-      }
-    }
-  })
-}
-
-// The source with a character dropped, mistyped or added anywhere, or cut short, or below a
-// comment.
-fn with_typo(source: Str, edit rng: Rng) -> Text {
-  var chars = source.char_list()
-  at = rng.below(chars.size)
-  stray = if rng.chance(0.8) { Char(u8(rng.below(128))) } else { 'ü' }
-  match rng.below(5) {
-    0 => _ = chars.remove(at)
-    1 => chars[at] = stray
-    2 => chars.insert(at, stray)
-    3 => chars.truncate(at + 1)
-    else => chars = "{["#", "//", "<!--"][at % 3]} for the <svg> map\n".char_list() + chars
-  }
-
-  chars.map(char => "{char}").join("")
-}
-
-// In UTF-8, UTF-16 and UTF-32, with and without a byte-order mark, and in Latin-1.
-fn encodings(source: Str) -> List<List<u8>> {
-  var found: List<List<u8>> = [source.char_list().map(char => u8(Int(char)))]
-  for text in [copy source, "\u{feff}{source}"] {
-    found.push(copy text.bytes)
-    found.push(text.to_utf16().flat_map(unit => copy unit.le_bytes()[..]))
-    found.push(text.to_utf16().flat_map(unit => copy unit.be_bytes()[..]))
-    found.push(text.char_list().flat_map(char => copy u32(Int(char)).le_bytes()[..]))
-  }
-
-  found
-}
-
-test "--out spares a listing or a campaign that has a typo, in any common encoding" (seed: Int)
-    with scenarios {
-  set_time_limit(120s)
-  var rng = random.new(seed), car = samples.random_car(seed, max_buses: 2, max_controllers: 3)
-  car.controllers[0].name = "Tür"
-  with_tool(small_listing, () => {
-    updates = samples.random_campaign(car, seed)
-    for source in [samples.listing_of(car), samples.campaign_of(car, updates)] {
-      for saved in encodings(with_typo(source, edit rng)) {
-        write_file("input", saved)
-        result = run_command("car.json --routes -o input")
-        expect read_file_bytes("input") == saved
-        expect result.exit_code == 2 and result.stdout == ""
-      }
-    }
-  })
-}
-
-test "--out replaces any picture and any file that has no brace, but no other file" (seed: Int)
-    with scenarios {
-  set_time_limit(120s)
-  var car = samples.random_car(seed, max_buses: 2, max_controllers: 3)
-  car.model = `{"controllers": []}`
-  with_tool(small_listing, () => {
-    routes = output_for(car, "--routes")
-    for old_contents in [output_for(car), base_routes, "", "controllers", `"updates": []}`] {
-      write_file("out", old_contents)
-      expect output_for(car, "--routes -o out") == "" and read_file("out") == routes
-    }
-
-    for old_contents in [routes, `{"name": "other"}`, " <svg>\{", "x".repeat(100_000) + "\{"] {
-      write_file("out", old_contents)
-      check_failure("car.json --routes -o out", 2, refusal)
-      expect read_file("out") == old_contents
     }
   })
 }
@@ -477,33 +332,6 @@ test "Touring's tables keep each name on one line" with scenarios {
   })
 }
 
-test "among equally short routes, the fastest wins" with scenarios {
-  source = """
-    \{"model": "Wren", "modem": "Modem",
-     "buses": ["Backbone", "Service CAN", "Body CAN", "Door LIN", "Sensor link"],
-     "speeds": \{"Backbone": 1000, "Service CAN": 50, "Body CAN": 100, "Door LIN": 10, "Sensor link": 1000},
-     "controllers": [
-      \{"name": "Modem", "buses": ["Service CAN", "Backbone"]},
-      \{"name": "Old gateway", "buses": ["Service CAN", "Body CAN", "Door LIN"], "forwards": true},
-      \{"name": "New gateway", "buses": ["Backbone", "Body CAN", "Door LIN", "Sensor link"], "forwards": true},
-      \{"name": "Display", "buses": ["Service CAN", "Backbone"]},
-      \{"name": "Lights", "buses": ["Body CAN"]},
-      \{"name": "Mirror", "buses": ["Door LIN"]},
-      \{"name": "Airbags", "buses": ["Sensor link", "Service CAN"]}]}
-    """
-  check_routes(source, """
-    Wren: Standard
-    Modem        modem
-    Old gateway  0 gateways  Modem > [Service CAN]
-    New gateway  0 gateways  Modem > [Backbone]
-    Display      0 gateways  Modem > [Backbone]
-    Lights       1 gateway   Modem > [Backbone] > New gateway > [Body CAN]
-    Mirror       1 gateway   Modem > [Service CAN] > Old gateway > [Door LIN]
-    Airbags      0 gateways  Modem > [Service CAN]
-
-    """)
-}
-
 test "a plan has a gateway wait for the update that crosses it" with scenarios {
   check_plan(wren_listing, spring_campaign, """
     Wren: Standard
@@ -672,55 +500,6 @@ test "--plan needs --campaign, and neither goes with --routes" with scenarios {
   with_tool(() => {
     result = run_command("car.json {options}")
     expect result.exit_code == 2 and result.stdout == "" and result.stderr.contains(message)
-  })
-}
-
-test "no campaign is replaced, whether or not it's the one that's read" with scenarios {
-  with_tool(() => {
-    check_failure("car.json --campaign spring.json --plan --out spring.json", 2, refusal)
-    expect read_file("spring.json") == spring_campaign
-
-    for saved in [
-      spring_campaign,
-      "\u{feff}{spring_campaign}",
-      "// A comment\n{spring_campaign}",
-      `{"updates": null}`,
-    ] {
-      write_file("fall.json", saved)
-      for options in ["", "--routes", "--campaign spring.json"] {
-        check_failure("car.json {options} --out fall.json", 2, refusal)
-        expect read_file("fall.json") == saved
-      }
-    }
-  })
-}
-
-test "--out doesn't replace a campaign that lacks a comma" with scenarios {
-  with_tool(() => {
-    fall = spring_campaign.replace("30},", "30}")
-    write_file("fall.json", fall)
-    result = run_command("car.json --campaign spring.json --out fall.json")
-    expect read_file("fall.json") == fall
-    expect result.exit_code == 2 and result.stdout == "" and result.stderr.contains("campaign")
-  })
-}
-
-test "--out doesn't replace a listing that has a # comment and is cut short" with scenarios {
-  with_tool(() => {
-    draft = "# next year's car\n" + wren_listing.cut_text(`"speeds"`).0
-    write_file("draft.txt", draft)
-    result = run_command("- --routes --out draft.txt", input: wren_listing)
-    expect read_file("draft.txt") == draft
-    expect result.exit_code == 2 and result.stdout == "" and result.stderr.contains("listing")
-  })
-}
-
-test "--out replaces an old picture, even if it has a brace in it" with scenarios {
-  with_tool(() => {
-    title = "<title>Wren \{draft}: update routes</title>"
-    write_file("car.svg", "<svg xmlns=\"http://www.w3.org/2000/svg\">\n{title}\n</svg>\n")
-    expect run_command("car.json --out car.svg") == CommandResult {}
-    expect read_file("car.svg") == run_command("car.json").stdout
   })
 }
 
