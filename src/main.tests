@@ -33,14 +33,14 @@ pub fn check_routes(source: Str, expected: Str) {
   })
 }
 
-fn check_plan(source: Str, updates: Str, expected: Str) {
+pub fn check_plan(source: Str, updates: Str, expected: Str) {
   with_tool(source, updates, () => {
     expect run_command("car.json --campaign spring.json --plan")
       == CommandResult { stdout: expected }
   })
 }
 
-fn check_mistake(source: Str, updates: Str, options: Str, message: Str) {
+pub fn check_mistake(source: Str, updates: Str, options: Str, message: Str) {
   with_tool(source, updates, () => {
     check_failure("car.json --campaign spring.json {options}", 1, message)
   })
@@ -59,99 +59,6 @@ test "a mistake in the listing exits with 1, and a missing file with 2" with sce
     expect run_command("x")
       == CommandResult { exit_code: 2, stderr: "busmap: \"x\": no such file or folder\n" }
   })
-}
-
-test "a name with a comma is quoted, so that it reads as one controller" with scenarios {
-  source = """
-    \{"model": "Wren", "modem": "Modem", "buses": ["Backbone", "Body CAN"],
-     "controllers": [
-      \{"name": "Modem", "buses": ["Backbone"]},
-      \{"name": "Gateway", "buses": ["Backbone", "Body CAN"], "forwards": true},
-      \{"name": "Door, left", "buses": ["Body CAN"]},
-      \{"name": "Door, right", "buses": ["Body CAN"]},
-      \{"name": "Horn", "buses": ["Body CAN"]}]}
-    """
-  check_routes(source, """
-    Wren: Standard
-    Modem          modem
-    Gateway        0 gateways  Modem > [Backbone]
-    "Door, left"   1 gateway   Modem > [Backbone] > Gateway > [Body CAN]
-    "Door, right"  1 gateway   Modem > [Backbone] > Gateway > [Body CAN]
-    Horn           1 gateway   Modem > [Backbone] > Gateway > [Body CAN]
-    Gateway is the only way to "Door, left", "Door, right", Horn
-
-    """)
-}
-
-test "a name with a bracket or a > is quoted, and a bus's brackets go outside its quotes"
-    with scenarios {
-  source = """
-    \{"model": "Wren", "modem": "Modem [5G]", "buses": ["Backbone", "CAN, rear", "LIN 2]"],
-     "controllers": [
-      \{"name": "Modem [5G]", "buses": ["Backbone"]},
-      \{"name": "ETH>CAN", "buses": ["Backbone", "CAN, rear"], "forwards": true},
-      \{"name": "Tailgate", "buses": ["CAN, rear", "LIN 2]"], "forwards": true},
-      \{"name": "Latch", "buses": ["LIN 2]"]}]}
-    """
-  check_routes(source, """
-    Wren: Standard
-    "Modem [5G]"  modem
-    "ETH>CAN"     0 gateways  "Modem [5G]" > [Backbone]
-    Tailgate      1 gateway   "Modem [5G]" > [Backbone] > "ETH>CAN" > ["CAN, rear"]
-    Latch         2 gateways  "Modem [5G]" > [Backbone] > "ETH>CAN" > ["CAN, rear"] > Tailgate > ["LIN 2]"]
-    "ETH>CAN" is the only way to Tailgate, Latch
-    Tailgate is the only way to Latch
-
-    """)
-}
-
-test "a quote is doubled inside quotes, and only one that begins a name calls for them"
-    with scenarios {
-  source = """
-    \{"model": "Wren", "modem": "Modem", "buses": ["Backbone", "Media"],
-     "controllers": [
-      \{"name": "Modem", "buses": ["Backbone"]},
-      \{"name": "Head unit", "buses": ["Backbone", "Media"], "forwards": true},
-      \{"name": "15\\" display", "buses": ["Media"]},
-      \{"name": "Screen, 8\\" rear", "buses": ["Media"]},
-      \{"name": "\\"Boom\\" amp", "buses": ["Media"]}]}
-    """
-  check_routes(source, """
-    Wren: Standard
-    Modem               modem
-    Head unit           0 gateways  Modem > [Backbone]
-    15" display         1 gateway   Modem > [Backbone] > Head unit > [Media]
-    "Screen, 8"" rear"  1 gateway   Modem > [Backbone] > Head unit > [Media]
-    \"\"\"Boom"" amp"      1 gateway   Modem > [Backbone] > Head unit > [Media]
-    Head unit is the only way to 15" display, "Screen, 8"" rear", \"\"\"Boom"" amp"
-
-    """)
-}
-
-test "titles aren't quoted, and each trim's columns line up" with scenarios {
-  source = """
-    \{"model": "Wren, Mk 2", "modem": "Modem", "trims": ["Base, EU", "Plus [US]"],
-     "buses": ["Backbone", "Door LIN"],
-     "controllers": [
-      \{"name": "Modem", "buses": ["Backbone"]},
-      \{"name": "Radio", "buses": ["Backbone"]},
-      \{"name": "Door, left", "buses": ["Backbone", "Door LIN"], "forwards": true, "trims": ["Plus [US]"]},
-      \{"name": "Mirror, left", "buses": ["Door LIN"]}]}
-    """
-  check_routes(source, """
-    Wren, Mk 2: Base, EU
-    Modem           modem
-    Radio           0 gateways   Modem > [Backbone]
-    "Mirror, left"  unreachable
-
-    Wren, Mk 2: Plus [US]
-    Modem           modem
-    Radio           0 gateways  Modem > [Backbone]
-    "Door, left"    0 gateways  Modem > [Backbone]
-    "Mirror, left"  1 gateway   Modem > [Backbone] > "Door, left" > [Door LIN]
-    "Door, left" is the only way to "Mirror, left"
-
-    """)
 }
 
 test "a plan has a gateway wait for the update that crosses it" with scenarios {
@@ -678,85 +585,6 @@ test "the timeline shows the times that `after` leads to" with scenarios {
       ["Charger", "0:00:35", "0:01:05", "0:01:10"],
     ]
   })
-}
-
-// Each | stands for a left-to-right mark.
-fn with_marks(text: Str) -> Text { text.replace("|", "\u{200e}") }
-
-test "a Hebrew name is between left-to-right marks, so its times stay in their columns"
-    with scenarios {
-  expected = """
-    Wren: Standard
-    Controller  Start    Sent     Done     Slowest bus
-    Lights      0:00:00  0:01:00  0:01:00  [Body CAN]
-    |שער|         0:01:00  0:01:03  0:01:33  [Backbone]
-    Total 0:01:33
-
-    """
-  check_plan(
-    wren_listing.replace("Gateway", "שער"),
-    spring_campaign.replace("Gateway", "שער"),
-    with_marks(expected),
-  )
-}
-
-test "left-to-right marks go outside a name's quotes, and inside a bus's brackets" with scenarios {
-  source = """
-    \{"model": "Wren", "modem": "Modem", "buses": ["Backbone", "ناقل"],
-     "controllers": [
-      \{"name": "Modem", "buses": ["Backbone"]},
-      \{"name": "שער", "buses": ["Backbone", "ناقل"], "forwards": true},
-      \{"name": "דלת", "buses": ["ناقل"]},
-      \{"name": "12V charger", "buses": ["ناقل"]},
-      \{"name": "ABS בקר", "buses": ["ناقل"]},
-      \{"name": "מנוע, ECU", "buses": ["ناقل"]}]}
-    """
-  expected = """
-    Wren: Standard
-    Modem        modem
-    |שער|          0 gateways  Modem > [Backbone]
-    |דלת|          1 gateway   Modem > [Backbone] > |שער| > [|ناقل|]
-    12V charger  1 gateway   Modem > [Backbone] > |שער| > [|ناقل|]
-    |ABS בקר|      1 gateway   Modem > [Backbone] > |שער| > [|ناقل|]
-    |"מנוע, ECU"|  1 gateway   Modem > [Backbone] > |שער| > [|ناقل|]
-    |שער| is the only way to |דלת|, 12V charger, |ABS בקר|, |"מנוע, ECU"|
-
-    """
-  check_routes(source, with_marks(expected))
-}
-
-test "tables, tooltips and timelines have left-to-right marks, but titles and maps don't"
-    with scenarios {
-  source =
-    wren_listing.replace("Wren", "דרור").replace("Gateway", "שער").replace("Body CAN", "ناقل")
-  with_tool(source, spring_campaign.replace("Gateway", "שער"), () => {
-    picture = run_command("car.json --campaign spring.json").stdout
-    route = with_marks("Modem > [Backbone] > |שער| > [|ناقل|]")
-    boxes = svg.groups(picture, "controller")
-    expect svg.texts(svg.groups(picture, "footer")[0]).has(route)
-    expect svg.tooltip(boxes[2]) == "{route} > Lights"
-    expect svg.texts(svg.groups(picture, "update")[1])[0] == with_marks("|שער|")
-
-    expect picture.contains("<title>דרור: update routes")
-      and svg.texts(picture)[0] == "דרור: Standard"
-    expect svg.name(boxes[1]) == "שער" and svg.texts(svg.groups(picture, "bus")[1])[0] == "ناقل"
-  })
-}
-
-test "a name that's copied with its left-to-right marks is refused" with scenarios {
-  (name, problem) = (with_marks("|שער|"), "can't contain control characters")
-  check_mistake(
-    wren_listing.replace("Gateway", name),
-    spring_campaign,
-    "",
-    "\"controllers[1].name\": {problem}",
-  )
-  check_mistake(
-    wren_listing.replace("Gateway", "שער"),
-    spring_campaign.replace("Gateway", name),
-    "",
-    "in the campaign: \"updates[0].controller\": {problem}",
-  )
 }
 
 test "a message spells a bus's name plainly, though the JSON has escapes in it" with scenarios {
