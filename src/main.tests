@@ -72,6 +72,13 @@ test "a mistake in a campaign or its speeds exits with 1, and an unreadable one 
   })
 }
 
+test "--trim has to name one of the listing's trims" with scenarios {
+  name = each("Max", "Sport")
+  with_tool(small_listing, () => {
+    check_failure("car.json --trim {name}", 2, "there's no trim \"{name}\", only Base, Plus")
+  })
+}
+
 test "--plan needs --campaign, and neither goes with --routes" with scenarios {
   (options, message) = each(
     ("--plan", "--plan needs --campaign"),

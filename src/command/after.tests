@@ -31,6 +31,18 @@ const two_trims = """
     \{"name": "Wipers", "buses": ["Backbone"]}]}
   """
 
+// Base has the sensor, but not the only gateway to it.
+const rain_sensor = """
+  \{"model": "Wren", "modem": "Modem", "trims": ["Base", "Plus"],
+   "buses": ["Backbone", "Roof LIN"],
+   "speeds": \{"Backbone": 100, "Roof LIN": 10},
+   "controllers": [
+    \{"name": "Modem", "buses": ["Backbone"]},
+    \{"name": "Wipers", "buses": ["Backbone"]},
+    \{"name": "Roof", "buses": ["Backbone", "Roof LIN"], "forwards": true, "trims": ["Plus"]},
+    \{"name": "Rain sensor", "buses": ["Roof LIN"]}]}
+  """
+
 test "an update waits for one that it's after, restart included" with scenarios {
   updates = """
     \{"updates": [
@@ -206,6 +218,29 @@ test "a plan says so when a trim has another controller in place of the awaited 
     """)
 }
 
+test "the modem goes ahead without an update that it can't reach" with scenarios {
+  updates = """
+    \{"updates": [
+      \{"controller": "Modem", "bytes": 1000000000000, "restart": 90061, "after": ["Rain sensor"]},
+      \{"controller": "Rain sensor", "bytes": 25, "restart": 2}]}
+    """
+  check_plan(rain_sensor, updates, """
+    Wren: Base
+    Controller  Start    Sent     Done      Slowest bus
+    Modem       0:00:00  0:00:00  25:01:01  modem
+    Unreachable: Rain sensor
+    Modem goes ahead without Rain sensor
+    Total 25:01:01
+
+    Wren: Plus
+    Controller   Start    Sent     Done      Slowest bus
+    Rain sensor  0:00:00  0:00:03  0:00:05   [Roof LIN]
+    Modem        0:00:05  0:00:05  25:01:06  modem
+    Total 25:01:06
+
+    """)
+}
+
 test "dropped waits go in campaign order, in the text and in the timeline" with scenarios {
   source = """
     \{"model": "Wren", "modem": "Modem", "trims": ["Base", "Plus"],
@@ -316,6 +351,31 @@ test "a clash with a gateway's wait is a mistake only in the trims that have it"
         Controller  Start  Sent  Done  Slowest bus
         Unreachable: "Sensor, rain"
         Total 0:00:00
+
+        """,
+    }
+  })
+}
+
+test "a clash by way of another update is a mistake only in the trims that have it" with scenarios {
+  updates = """
+    \{"updates": [
+      \{"controller": "Rain sensor", "bytes": 50, "after": ["Wipers"]},
+      \{"controller": "Wipers", "bytes": 250, "restart": 4, "after": ["Roof"]},
+      \{"controller": "Roof", "bytes": 100}]}
+    """
+  message = `in the trim "Plus", updates wait in a circle: "Rain sensor" is after "Wipers", `
+    + `which is after "Roof", which passes on the update for "Rain sensor"`
+  with_tool(rain_sensor, updates, () => {
+    check_failure("car.json --campaign spring.json --plan", 1, message)
+    expect run_command("car.json --campaign spring.json --plan --trim base") == CommandResult {
+      stdout: """
+        Wren: Base
+        Controller  Start    Sent     Done     Slowest bus
+        Wipers      0:00:00  0:00:03  0:00:07  [Backbone]
+        Unreachable: Rain sensor
+        Wipers goes ahead without Roof
+        Total 0:00:07
 
         """,
     }

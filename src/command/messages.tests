@@ -26,6 +26,17 @@ test "a message spells a campaign's unknown field plainly, though it has escapes
   )
 }
 
+test "a message has all of an unknown field that its escapes make long" with scenarios {
+  field = "задержка перед перезапуском блока"
+  spelling = field.chars.map(char => if char == ' ' { " " } else { `\u` + Int(char).hex(4) })
+  check_mistake(
+    wren_listing,
+    spring_campaign.replace("restart", spelling.join("")),
+    "--plan",
+    "in the campaign: \"updates[0].{field}\": line 3: the name at column 48 isn't allowed here",
+  )
+}
+
 test "a tab in a message is shown by its code, as other control characters are" with scenarios {
   with_tool(wren_listing, spring_campaign.replace("restart", `a\tb\nc`), () => {
     check_failure("car.json --trim 'a\tb'", 2, `there's no trim "a\x09b", only Standard`)

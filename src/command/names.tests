@@ -3,9 +3,9 @@ import random { Rng }
 import server/scenarios { CommandResult, run_command }
 import ../car { Car }
 import ../listing
-import ../main { output_for, with_tool }
+import ../main { check_failure, output_for, with_tool }
 import ../proofread
-import ../samples
+import ../samples { wren_listing }
 import ../svg
 
 test "any name is either refused or drawn" (name: Text) with scenarios {
@@ -80,4 +80,16 @@ test "no two buses, controllers or trims look the same, and none looks blank" (s
   expect listing.parse(twin) fails listing.Mistake { .. }
   blank = source.replace(other, disguise("", edit rng))
   expect listing.parse(blank) fails listing.Mistake { .. }
+}
+
+test "a controller that looks the same as another is refused as a repeat" with scenarios {
+  source =
+    wren_listing.replace("Gateway", "Rain sensor").replace("Lights", `rain\u00a0sensor\u200b`)
+  with_tool(source, () => {
+    check_failure(
+      "car.json --routes",
+      1,
+      "the controller \"rain\u{a0}sensor\u{200b}\" is listed twice",
+    )
+  })
 }

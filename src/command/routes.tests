@@ -30,10 +30,6 @@ test "prints the routes of every trim, or of one" with scenarios {
     expect run_command("car.json --routes")
       == CommandResult { stdout: "{base_routes}\n\n{plus_routes}\n" }
     expect run_command("car.json -r --trim plus") == CommandResult { stdout: "{plus_routes}\n" }
-    expect run_command("car.json --trim Max") == CommandResult {
-      exit_code: 2,
-      stderr: "busmap: there's no trim \"Max\", only Base, Plus\n",
-    }
   })
 }
 
@@ -60,6 +56,32 @@ test "among equally short routes, the fastest wins" with scenarios {
     Lights       1 gateway   Modem > [Backbone] > New gateway > [Body CAN]
     Mirror       1 gateway   Modem > [Service CAN] > Old gateway > [Door LIN]
     Airbags      0 gateways  Modem > [Service CAN]
+
+    """)
+}
+
+test "without speeds, a tie goes to the gateway or the bus that's listed first" with scenarios {
+  source = """
+    \{"model": "Wren", "modem": " MODEM",
+     "buses": ["Backbone", "Service CAN", "Body CAN", "Door LIN", "Spare CAN"],
+     "controllers": [
+      \{"name": "Horn", "buses": []},
+      \{"name": "Old gateway", "buses": ["Body CAN", "Service CAN"], "forwards": true},
+      \{"name": "New gateway", "buses": ["Backbone", "Body CAN"], "forwards": true},
+      \{"name": "Modem", "buses": ["Backbone", "Service CAN"]},
+      \{"name": "Display", "buses": ["Service CAN", "Backbone"]},
+      \{"name": "Lights", "buses": ["body  can", "Door\\u00a0LIN"]},
+      \{"name": "Mirror", "buses": ["Door LIN"]}]}
+    """
+  check_routes(source, """
+    Wren: Standard
+    Horn         unreachable
+    Old gateway  0 gateways   Modem > [Service CAN]
+    New gateway  0 gateways   Modem > [Backbone]
+    Modem        modem
+    Display      0 gateways   Modem > [Service CAN]
+    Lights       1 gateway    Modem > [Service CAN] > Old gateway > [Body CAN]
+    Mirror       unreachable
 
     """)
 }
