@@ -45,7 +45,7 @@ test "every list and route in a report reads back into the names that it was mad
 fn route_column(line: Str) -> Str? { line.cut_text(" gateway").1?.trim_prefix("s") }
 
 test "a plan's text has each row, with its slowest bus, whatever is in the names" (seed: Int) {
-  car = samples.with_speeds(samples.with_odd_names(samples.random_lineup(seed), seed), seed)
+  car = samples.odd_car(seed)
   (model, plain) = (Model(car, 0), samples.random_campaign(car, seed))
   updates = each(plain, samples.with_after(plain, seed))
   timed = stopwatch.time(model, updates) else {

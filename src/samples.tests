@@ -5,6 +5,7 @@ import ./campaign { Update }
 import ./car { Car, Controller, Speed }
 import ./layout { Layout }
 import ./listing
+import ./model { Model }
 import ./packing
 
 pub const small_listing: Str = embed "../examples/small.json"
@@ -127,6 +128,15 @@ pub fn with_after(updates: [Update], seed: Int) -> List<Update> {
   ordered
 }
 
+// Its updates wait only for those that the first trim leaves out. Such waits can't make a circle,
+// so that trim always has a plan.
+pub fn campaign_with_dropped_waits(car: Car, seed: Int) -> List<Update> {
+  model = Model(car, 0)
+  var updates = with_after(random_campaign(car, seed), seed)
+  for edit update in updates { update.after.retain(id => model.route(id) is none) }
+  updates
+}
+
 const name_parts: List<Text> = [
   ",",
   ", ",
@@ -167,6 +177,11 @@ fn odd_name(number: Int, max_parts: Int, edit rng: random.Rng) -> Text {
   for _ in 0..rng.between(0, max_parts) { parts.push(name_parts[rng.below(name_parts.size)]) }
   rng.shuffle(edit parts)
   parts.join("")
+}
+
+// A random lineup that has odd names, and the speeds that a campaign needs.
+pub fn odd_car(seed: Int, max_parts: Int = 4) -> Car {
+  with_speeds(with_odd_names(random_lineup(seed), seed, max_parts), seed)
 }
 
 fn bus_names(count: Size) -> List<Text> { List.filled_by(count, bus => "B{bus}") }

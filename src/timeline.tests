@@ -113,20 +113,13 @@ fn check_room(source: Str, width: Int, bottom: Int) {
 }
 
 test "a timeline has the plan's rows, with bars to scale, whatever is in the names" (seed: Int) {
-  named = samples.with_odd_names(samples.random_lineup(seed), seed, max_parts: each(0, 4, 60))
-  car = samples.with_speeds(named, seed)
+  car = samples.odd_car(seed, max_parts: each(0, 4, 60))
   check(car, samples.random_campaign(car, seed), each(900, 1400))
 }
 
 test "a timeline names each dropped wait, however long the names are" (seed: Int) {
-  named = samples.with_odd_names(samples.random_lineup(seed), seed, max_parts: each(0, 4, 60))
-  car = samples.with_speeds(named, seed)
-  model = Model(car, 0)
-
-  // Waits for updates that are left out can't make a circle, so there's always a plan.
-  var updates = samples.with_after(samples.random_campaign(car, seed), seed)
-  for edit update in updates { update.after.retain(id => model.route(id) is none) }
-  check(car, updates, each(900, 1400))
+  car = samples.odd_car(seed, max_parts: each(0, 4, 60))
+  check(car, samples.campaign_with_dropped_waits(car, seed), each(900, 1400))
 }
 
 test "a long list of dropped waits breaks only after its commas" {
@@ -148,7 +141,7 @@ test "a long list of dropped waits breaks only after its commas" {
 }
 
 test "the briefest bars are visible beside the longest" (seed: Int) {
-  car = samples.with_speeds(samples.with_odd_names(samples.random_lineup(seed), seed), seed)
+  car = samples.odd_car(seed)
   var updates = samples.random_campaign(car, seed)
   for at, edit update in updates {
     if at % 3 == 0 { update.bytes = 1_000_000_000_000 }

@@ -9,14 +9,6 @@ import ./svg
 
 const mark = "\u{200e}"
 
-// Some of these wait for updates that the first trim leaves out.
-fn campaign_for(car: Car, seed: Int) -> List<Update> {
-  found = model.Model(car, 0)
-  var updates = samples.with_after(samples.random_campaign(car, seed), seed)
-  for edit update in updates { update.after.retain(id => found.route(id) is none) }
-  updates
-}
-
 // All that's written about the first trim, apart from the titles and the map's own labels.
 fn passages(car: Car, updates: List<Update>) -> List<Text> {
   sheet = page.draw(car, samples.quick_layout(car), [0], updates)
@@ -28,16 +20,11 @@ fn passages(car: Car, updates: List<Update>) -> List<Text> {
   found
 }
 
-fn odd_car(seed: Int) -> Car {
-  named = samples.with_odd_names(samples.random_lineup(seed), seed, max_parts: each(4, 60))
-  samples.with_speeds(named, seed)
-}
-
 // A viewer only reorders what's between one left-to-right character and the next.
 test "wherever text runs from right to left, marks fence it in with just its own name" (seed: Int) {
-  car = odd_car(seed)
+  car = samples.odd_car(seed, max_parts: each(4, 60))
   names = (car.buses + car.controllers.map(controller => controller.name)).map(as_seen)
-  for passage in passages(car, campaign_for(car, seed)) {
+  for passage in passages(car, samples.campaign_with_dropped_waits(car, seed)) {
     parts = passage.split_text(mark).list()
     expect parts.size % 2 == 1
     for at, part in parts {
@@ -55,12 +42,12 @@ fn in_greek(text: Str) -> Text {
 }
 
 test "left-to-right marks take up no width, so they move no column or line break" (seed: Int) {
-  car = odd_car(seed)
+  car = samples.odd_car(seed, max_parts: each(4, 60))
   var twin = copy car
   for edit bus in twin.buses { bus = in_greek(bus) }
   for edit controller in twin.controllers { controller.name = in_greek(controller.name) }
 
-  updates = campaign_for(car, seed)
+  updates = samples.campaign_with_dropped_waits(car, seed)
   expect passages(car, updates).map(passage => in_greek(passage.replace(mark, "")))
     == passages(twin, updates)
 }
