@@ -1,4 +1,4 @@
-// Draws what's below the network: the key to its marks, and the routes in words.
+// Draws what's below the network: the key to its colors, and the routes in words.
 import markup
 import ./car { Car, ControllerId }
 import ./drawing

@@ -45,14 +45,15 @@ pub fn is_hebrew_or_arabic(char: Char) -> Bool {
     or char is '\u{10e60}'..='\u{10e7f}' | '\u{10ec0}'..='\u{10eff}' | '\u{1ee00}'..='\u{1eeff}'
 }
 
+// A Hebrew or Arabic name goes between left-to-right marks.
 fn written(name: Str) -> Text {
   mark = if name.chars.any(is_hebrew_or_arabic) { "\u{200e}" } else { "" }
   "{mark}{quoted(name)}{mark}"
 }
 
 fn quoted(name: Str) -> Text {
-  has_mark = [",", ">", "[", "]"].any(mark => name.contains(mark))
-  if not has_mark and not readback.as_seen(name).starts_with(`"`) { return name }
+  has_punctuation = [",", ">", "[", "]"].any(sign => name.contains(sign))
+  if not has_punctuation and not readback.as_seen(name).starts_with(`"`) { return name }
   `"` + name.split('"').list().join(`""`) + `"`
 }
 

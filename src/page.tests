@@ -61,7 +61,7 @@ test "each box says what part its controller plays" {
 
 test "just the controllers that have no route are marked unreachable" (seed: Int) {
   car = samples.random_car(seed)
-  for trim, sheet in sheets_of(car) { proofread.unreachable_marks(car, trim, sheet) }
+  for trim, sheet in sheets_of(car) { proofread.unreachable_captions(car, trim, sheet) }
 }
 
 test "following the arrows back from a controller retraces its route" (seed: Int) {
@@ -151,7 +151,7 @@ test "names are quoted in the tables and the tooltips, but not in the boxes or o
   expect groups(sheet, "bus").map(bus => elements(bus, "text")[0].text) == car.buses
 }
 
-test "a sheet is right whatever marks and spaces are in its names" (seed: Int) {
+test "a sheet is right whatever punctuation and spaces are in its names" (seed: Int) {
   car = samples.with_odd_names(samples.random_lineup(seed), seed, max_parts: each(4, 60))
   proofread.page(car, [0], draw(car, samples.quick_layout(car), [0]))
 }

@@ -1,7 +1,7 @@
 // Checks a finished sheet or report against the car that it shows, whatever the layout.
+import ./appearance
 import ./car { Car, TrimId }
 import ./lettering
-import ./marks
 import ./model { Leg, Model }
 import ./readback { as_seen }
 import ./routes
@@ -20,11 +20,11 @@ pub fn page(car: Car, trims: [TrimId], source: Str) {
     clearance(sheet)
     dots(car, trim, sheet)
     taps(car, sheet)
-    unreachable_marks(car, trim, sheet)
+    unreachable_captions(car, trim, sheet)
     arrows(car, trim, sheet)
     model = Model(car, trim)
     tables(model, sheet)
-    marks.check(model, sheet)
+    appearance.check(model, sheet)
   }
 }
 
@@ -138,7 +138,7 @@ pub fn taps(car: Car, sheet: Str) {
 }
 
 // Just the controllers that have no route are marked unreachable.
-pub fn unreachable_marks(car: Car, trim: TrimId, sheet: Str) {
+pub fn unreachable_captions(car: Car, trim: TrimId, sheet: Str) {
   found = routes.find(car, trim).to_controller
   for id, caption in captions(sheet) {
     expect (caption == "UNREACHABLE") == (car.is_fitted(id, trim) and found[id] is none)

@@ -15,7 +15,7 @@ pub fn as_seen(text: Str) -> Text {
 
 pub data Mention { name: Text, is_bus: Bool }
 
-const marks = ascii_set(",>[]")
+const punctuation = ascii_set(",>[]")
 
 // The separator is a comma in a list, and > in a route. Returns none if the text makes no sense.
 pub fn mentions(text: Str, separator: Str) -> List<Mention>? {
@@ -36,7 +36,7 @@ pub fn mentions(text: Str, separator: Str) -> List<Mention>? {
 // The name that the text starts with, and what follows it.
 fn first_name(text: Str) -> (Text, Str)? {
   if not text.starts_with(`"`) {
-    end = text.find_in(marks) else text.size
+    end = text.find_in(punctuation) else text.size
     return (copy text[..end], text[end..])
   }
 
@@ -50,13 +50,13 @@ fn first_name(text: Str) -> (Text, Str)? {
   }
 }
 
-// Two cars differ only in their names, and the first one's have no marks in them.
+// Two cars differ only in their names, and the first one's have no punctuation in them.
 pub data Twins { plain: Car, odd: Car }
 
 // The text that's written for the odd car has to name the twins of what the plain car's text does.
 pub fn Twins.check(self, plain_text: Str, odd_text: Str, separator: Str) {
   expected = plain_text.split_text(separator).map(item => {
-    name = item.trim().trim_chars(marks)
+    name = item.trim().trim_chars(punctuation)
     match @plain.buses.find_where(bus => bus == name) {
       some(bus) => Mention { name: as_seen(@odd.buses[bus]), is_bus: true }
       none => {

@@ -12,7 +12,7 @@ test "the report has each route, and just the gateways that are the only way" (s
   }
 }
 
-test "the report is right whatever marks and spaces are in its names" (seed: Int) {
+test "the report is right whatever punctuation and spaces are in its names" (seed: Int) {
   car = samples.with_odd_names(samples.random_lineup(seed), seed)
   proofread.report(car, 0, write(car, 0))
 }

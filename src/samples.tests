@@ -160,8 +160,8 @@ const name_parts: List<Text> = [
   "车身网关".repeat(12),  // A word that's too wide for any column
 ]
 
-// The same car, with names that are full of the marks and spaces that lists and routes are written
-// with. A number somewhere in each keeps them distinct.
+// The same car, with names that are full of the punctuation and spaces that lists and routes are
+// written with. A number somewhere in each keeps them distinct.
 pub fn with_odd_names(take car: Car, seed: Int, max_parts: Int = 4) -> Car {
   var rng = random.new(seed), renamed = car
   for bus, edit name in renamed.buses { name = odd_name(bus, max_parts, edit rng) }
