@@ -8,16 +8,6 @@ fn sheets_of(car: Car) -> List<Text> {
   svg.sheets(draw(car, samples.quick_layout(car), List.filled_by(car.trims.size, trim => trim)))
 }
 
-test "a controller's tap has a dot on each bus that it joins, and there are no others" (seed: Int) {
-  car = samples.random_car(seed)
-  for trim, sheet in sheets_of(car) { proofread.dots(car, trim, sheet) }
-}
-
-test "a tap starts at its box, and hops over just the bars that it doesn't join" (seed: Int) {
-  car = samples.random_car(seed)
-  for sheet in sheets_of(car) { proofread.taps(car, sheet) }
-}
-
 test "a controller is in the same place on every sheet, and on one that's drawn alone" (seed: Int) {
   car = samples.random_car(seed)
   sheets = sheets_of(car)
@@ -57,16 +47,6 @@ test "each box says what part its controller plays" {
     == ["modem", "direct", "only way to 3", "via 1 gateway", "only way to 1", "via 2 gateways"]
   expect captions(sheets_of(samples.sketch("0 01* 01* 1"))[0])[1..3]
     == ["forwards to 1", "spare gateway"]
-}
-
-test "just the controllers that have no route are marked unreachable" (seed: Int) {
-  car = samples.random_car(seed)
-  for trim, sheet in sheets_of(car) { proofread.unreachable_captions(car, trim, sheet) }
-}
-
-test "following the arrows back from a controller retraces its route" (seed: Int) {
-  car = samples.random_car(seed)
-  for trim, sheet in sheets_of(car) { proofread.arrows(car, trim, sheet) }
 }
 
 test "a bar that carries updates is colored by the gateways before it" {

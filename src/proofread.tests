@@ -92,7 +92,7 @@ fn clearance(sheet: Str) {
 }
 
 // A controller's tap has a dot on each bus that it joins, and there are no others.
-pub fn dots(car: Car, trim: TrimId, sheet: Str) {
+fn dots(car: Car, trim: TrimId, sheet: Str) {
   circles = elements(sheet, "circle")
   var dot_count = 0
   for id, group in groups(sheet, "controller") {
@@ -118,7 +118,7 @@ pub fn dots(car: Car, trim: TrimId, sheet: Str) {
 }
 
 // A tap starts at its box, and hops over just the bars that it doesn't join.
-pub fn taps(car: Car, sheet: Str) {
+fn taps(car: Car, sheet: Str) {
   bars = groups(sheet, "bus").flat_map(bus => elements(bus, "line"))
   for id, group in groups(sheet, "controller") {
     box = elements(group, "rect")[0]
@@ -138,7 +138,7 @@ pub fn taps(car: Car, sheet: Str) {
 }
 
 // Just the controllers that have no route are marked unreachable.
-pub fn unreachable_captions(car: Car, trim: TrimId, sheet: Str) {
+fn unreachable_captions(car: Car, trim: TrimId, sheet: Str) {
   found = routes.find(car, trim).to_controller
   for id, caption in captions(sheet) {
     expect (caption == "UNREACHABLE") == (car.is_fitted(id, trim) and found[id] is none)
@@ -146,7 +146,7 @@ pub fn unreachable_captions(car: Car, trim: TrimId, sheet: Str) {
 }
 
 // Following the arrows back from a controller retraces its route.
-pub fn arrows(car: Car, trim: TrimId, sheet: Str) {
+fn arrows(car: Car, trim: TrimId, sheet: Str) {
   controllers = groups(sheet, "controller")
   for target, found in routes.find(car, trim).to_controller {
     var at = target
