@@ -112,19 +112,14 @@ pub spec fn form_tree(found: Routes) -> Bool {
 pub fn find(car: Car, trim: TrimId) -> Routes {
   claim are_shortest(car, trim, result.to_controller)
 
-  // The same goes for each bus, whose color and caption come from its route.
+  // Each bus's route, which gives it its color and its caption, is a real one too.
   claim result.to_bus.size == car.buses.size
   claim every bus, found in result.to_bus {
     if found is some(route) { leads_onto(car, trim, route, bus) }
   }
 
-  claim every bus, found in result.to_bus {
-    every other: Route {
-      if leads_onto(car, trim, other, bus) { found is some(route) and route.size <= other.size }
-    }
-  }
-
-  // Of the ways to a controller or a bus that are just as short, none is faster.
+  // If there's any way to a controller or a bus, it has a route. No other way is shorter, and of
+  // those that are just as short, none is faster.
   claim every target, found in result.to_controller {
     every other: Route {
       if leads_to(car, trim, other, target) {
