@@ -2,10 +2,8 @@
 import json { Json }
 import ./car { Car, ControllerId }
 import ./circles
+import ./input { Mistake, Name, Names, max_amount }
 import ./json_errors
-import ./listing { Mistake, Name, Names }
-
-const max_amount = 1_000_000_000_000
 
 pub type ByteCount = Int where 1 <= it <= max_amount
 pub type Restart = Int where 0 <= it <= max_amount  // in seconds

@@ -1,13 +1,12 @@
 // A car model's network: its buses, the controllers that join them, and the trims that have each.
-import unicode
+import ./input { max_amount }
 
 // Buses, controllers and trims are known by their positions in a Car's lists.
 pub type BusId = Size
 pub type ControllerId = Size
 pub type TrimId = Size
 
-pub const max_speed = 1_000_000_000_000
-pub type Speed = Int where 1 <= it <= max_speed  // in bytes a second
+pub type Speed = Int where 1 <= it <= max_amount  // in bytes a second
 
 pub data Controller { name: Text, buses: List<BusId>, forwards: Bool, trims: List<TrimId> }
 
@@ -37,24 +36,13 @@ pub fn Car.is_fitted(self, controller: ControllerId, trim: TrimId) -> Bool {
 pub fn Car.speed(self, bus: BusId) -> Speed {
   claim result == bus_speed(self, bus)
 
-  if @speeds is some(speeds) { speeds[bus] } else { max_speed }
+  if @speeds is some(speeds) { speeds[bus] } else { max_amount }
 }
 
-pub spec fn bus_speed(car: Car, bus: Int) -> Int { car.speeds?.get(bus) else max_speed }
+pub spec fn bus_speed(car: Car, bus: Int) -> Int { car.speeds?.get(bus) else max_amount }
 
 pub fn Car.all_controllers(self) -> List<ControllerId> {
   List.filled_by(@controllers.size, id => id)
 }
 
 pub fn Car.title(self, trim: TrimId) -> Text { "{@model}: {@trims[trim]}" }
-
-// Names are compared by this key. It leaves out case, invisible characters, and the kind and number
-// of spaces, since a reader of the sheet couldn't tell two things apart by those.
-pub fn name_key(name: Str) -> Text {
-  var visible = ""
-  for char in name.chars {
-    if not unicode.is_default_ignorable(char) { visible.push_char(char) }
-  }
-
-  unicode.name_key(unicode.words(visible).join(" "))
-}

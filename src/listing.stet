@@ -1,11 +1,8 @@
 // Reads the JSON file in which the update group lists a model's buses and controllers.
 import json { Json }
-import ./car { Car, Controller, Speed, name_key }
+import ./car { Car, Controller, Speed }
+import ./input { Mistake, Name, Names }
 import ./json_errors
-
-pub type Name = Text
-  where not name_key(it).is_empty(), "can't be blank",
-    not it.chars.any(char => char.is_unsafe_to_print()), "can't contain control characters"
 
 type TrimNames = List<Name> where it.size > 0, "needs at least one trim, or else leave it out"
 
@@ -23,42 +20,6 @@ data ListedController is Json {
   buses: List<Name>,
   forwards: Bool = false,
   trims: TrimNames? = none,  // Every trim has a controller that names none.
-}
-
-pub data Mistake { message: Text }
-
-// The names of one kind of thing, with the position of each.
-pub type Names { kind: Text, positions: Map<Text, Size> }
-
-pub fn Names.new(kind: Str, names: [Name]) -> Names {
-  var positions = Map<Text, Size>()
-  for position, name in names {
-    key = name_key(name)
-    if positions.has(key) {
-      fail Mistake { message: "the {kind} \"{name}\" is listed twice" }
-    }
-
-    positions[key] = position
-  }
-
-  Names { kind, positions }
-}
-
-// `user` is whatever mentions the name, for the message.
-fn Names.find(self, name: Str, user: Str) -> Size {
-  @positions.get(name_key(name))
-    else fail Mistake { message: "{user} names the {@kind} \"{name}\", which isn't listed" }
-}
-
-pub fn Names.find_each(self, names: [Name], user: Str) -> List<Size> {
-  var found = Set<Size>()
-  for name in names {
-    if not found.add(@find(name, user)) {
-      fail Mistake { message: "{user} names the {@kind} \"{name}\" twice" }
-    }
-  }
-
-  found.keys()
 }
 
 // Puts the speeds in the order of the buses.

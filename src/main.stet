@@ -2,8 +2,9 @@ import cli
 import io
 import system
 import ./campaign { Update }
-import ./car { Car, TrimId, name_key }
+import ./car { Car, TrimId }
 import ./drawing
+import ./input { Mistake, name_key }
 import ./listing
 import ./page
 import ./plan { Plan }
@@ -95,7 +96,7 @@ fn main() -> u8 {
   options = cli.read<Options>("busmap") catch e { return cli.report(e) }
   run(options) catch e {
     return match e {
-      listing.Mistake(mistake) => report_error(1, mistake.message)
+      Mistake(mistake) => report_error(1, mistake.message)
       BadOption(option) => report_error(2, option.message)
       io.Error(reason) => report_error(2, "{reason}")
     }

@@ -2,7 +2,7 @@
 import ./campaign { Update }
 import ./car { Car, ControllerId, TrimId }
 import ./circles
-import ./listing { Mistake }
+import ./input { Mistake }
 import ./routes { Route }
 import ./schedule { Times }
 import ./traffic { Job }

@@ -1,5 +1,5 @@
 import random
-import ./listing
+import ./input { Mistake }
 import ./model { Model }
 import ./proofread
 import ./readback { Twins }
@@ -50,7 +50,7 @@ test "a plan's text has each row, with its slowest bus, whatever is in the names
   updates = each(plain, samples.with_after(plain, seed))
   timed = stopwatch.time(model, updates) else {
     expect updates != plain
-    expect Plan(car, 0, updates) fails listing.Mistake { .. }
+    expect Plan(car, 0, updates) fails Mistake { .. }
     return
   }
 

@@ -1,7 +1,8 @@
 // Finds the route that an update takes from the modem to each controller.
 part route_proofs
 
-import ./car { BusId, Car, ControllerId, Speed, TrimId, bus_speed, max_speed }
+import ./car { BusId, Car, ControllerId, Speed, TrimId, bus_speed }
+import ./input { max_amount }
 
 // One leg of a route, on which the sender puts the update on the bus.
 pub data Hop { sender: ControllerId, bus: BusId }
@@ -20,7 +21,7 @@ pub fn gateways_on(route: [Hop]) -> List<ControllerId> {
 pub fn speed(car: Car, route: [Hop]) -> Speed {
   claim result == speed_of(car, route)
 
-  var slowest: Speed = max_speed
+  var slowest: Speed = max_amount
   for hop in route { slowest = min(slowest, car.speed(hop.bus)) }
   slowest
 }
@@ -29,7 +30,7 @@ pub spec fn speed_of(car: Car, hops: [Hop]) -> Int {
   claim every hop in hops { result <= bus_speed(car, hop.bus) }
   claim hops.size == 0 or any hop in hops { result == bus_speed(car, hop.bus) }
 
-  last = hops.last() else return max_speed
+  last = hops.last() else return max_amount
   min(speed_of(car, hops[..hops.size - 1]), bus_speed(car, last.bus))
 }
 

@@ -2,6 +2,7 @@
 import random { Rng }
 import server/scenarios { CommandResult, run_command }
 import ../car { Car }
+import ../input { Mistake }
 import ../listing
 import ../main { check_failure, output_for, with_tool }
 import ../proofread
@@ -77,9 +78,9 @@ test "no two buses, controllers or trims look the same, and none looks blank" (s
   name = each("Body CAN", "Head Unit", "Top Line")
   other = name.replace(" ", "")
   twin = source.replace(other, disguise(name, edit rng))
-  expect listing.parse(twin) fails listing.Mistake { .. }
+  expect listing.parse(twin) fails Mistake { .. }
   blank = source.replace(other, disguise("", edit rng))
-  expect listing.parse(blank) fails listing.Mistake { .. }
+  expect listing.parse(blank) fails Mistake { .. }
 }
 
 test "a controller that looks the same as another is refused as a repeat" with scenarios {
