@@ -2,18 +2,9 @@
 import json { Json }
 import ./car { Car, ControllerId }
 import ./circles
-import ./input { Mistake, Name, Names, max_amount }
+import ./input { Mistake, Name, Names }
 import ./json_errors
-
-pub type ByteCount = Int where 1 <= it <= max_amount
-pub type Restart = Int where 0 <= it <= max_amount  // in seconds
-
-pub data Update {
-  controller: ControllerId,
-  bytes: ByteCount,
-  restart: Restart,
-  after: List<ControllerId> = [],  // whose updates have to be done first, where they're planned
-}
+import ./update { ByteCount, Restart, Update }
 
 type ListedUpdates = List<ListedUpdate> where it.size > 0, "needs at least one update"
 
@@ -51,8 +42,7 @@ pub fn parse(car: Car, source: [u8]) -> List<Update> {
   })
 
   if circles.find(awaited) is some(circle) {
-    waits = circles.describe(car, circle.map(at => updates[at]))
-    fail Mistake { message: "the \"after\" lists go round in a circle: {waits}" }
+    fail circles.mistake_in_lists(car, circle.map(at => updates[at]))
   }
 
   updates

@@ -1,7 +1,8 @@
 // Finds updates that wait for each other in a circle, and puts that in words.
 import graph { Graph }
-import ./campaign { Update }
-import ./car { Car }
+import ./car { Car, TrimId }
+import ./input { Mistake }
+import ./update { Update }
 
 // Takes the positions that each update waits for. In the result, each waits for the next, and the
 // last for the first.
@@ -14,8 +15,19 @@ pub fn find(awaited: [List<Size>]) -> List<Size>? {
   none
 }
 
+// For a circle of `after` lists alone, which is a mistake whatever the trim.
+pub fn mistake_in_lists(car: Car, circle: [Update]) -> Mistake {
+  Mistake { message: "the \"after\" lists go round in a circle: {describe(car, circle)}" }
+}
+
+// For a circle that depends on this trim's routes.
+pub fn mistake_in_trim(car: Car, trim: TrimId, circle: [Update]) -> Mistake {
+  waits = describe(car, circle)
+  Mistake { message: "in the trim \"{car.trims[trim]}\", updates wait in a circle: {waits}" }
+}
+
 // As in: "Lights" is after "Gateway", which passes on the update for "Lights"
-pub fn describe(car: Car, circle: [Update]) -> Text {
+fn describe(car: Car, circle: [Update]) -> Text {
   waits = List.filled_by(circle.size, at => {
     next = circle[(at + 1) % circle.size].controller
     reason = if circle[at].after.has(next) { "is after" } else { "passes on the update for" }

@@ -1,7 +1,7 @@
 import cli
 import io
 import system
-import ./campaign { Update }
+import ./campaign
 import ./car { Car, TrimId }
 import ./drawing
 import ./input { Mistake, name_key }
@@ -10,6 +10,7 @@ import ./page
 import ./plan { Plan }
 import ./report
 import ./search
+import ./update { Update }
 
 // Draws a car's buses and controllers, and the route that an update takes to each.
 data Options {

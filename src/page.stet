@@ -1,6 +1,5 @@
 // Puts the trims' sheets in one SVG file, one below another.
 import markup
-import ./campaign { Update }
 import ./car { Car, TrimId }
 import ./drawing { Drawing }
 import ./footer { Footer }
@@ -10,6 +9,7 @@ import ./pen { Font }
 import ./plan { Plan }
 import ./sheet { Sheet }
 import ./timeline { Timeline }
+import ./update { Update }
 
 const sheet_gap = 24
 

@@ -1,11 +1,10 @@
 // Plans a campaign for one trim.
-import ./campaign { Update }
 import ./car { Car, ControllerId, TrimId }
 import ./circles
-import ./input { Mistake }
 import ./routes { Route }
 import ./schedule { Times }
 import ./traffic { Job }
+import ./update { Update }
 
 // The position is the update's in the campaign.
 pub data Row { job: Job, position: Size, times: Times = Times {} }
@@ -162,8 +161,7 @@ pub fn Plan.new(car: Car, trim: TrimId, updates: [Update]) -> Plan {
   jobs = rows.map(row => row.job)
   times = schedule.run(car, jobs) catch deadlock {
     prove every job in jobs { is_planned(job, updates, found) }
-    waits = circles.describe(car, deadlock.circle)
-    fail Mistake { message: "in the trim \"{car.trims[trim]}\", updates wait in a circle: {waits}" }
+    fail circles.mistake_in_trim(car, trim, deadlock.circle)
   }
 
   timed = List.filled_by(rows.size, at => Row { ..rows[at], times: times[at] })

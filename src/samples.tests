@@ -1,12 +1,12 @@
 // Cars and campaigns for the other modules' tests.
 import json { Json }
 import random
-import ./campaign { Update }
 import ./car { Car, Controller, Speed }
 import ./layout { Layout }
 import ./listing
 import ./model { Model }
 import ./packing
+import ./update { Update }
 
 pub const small_listing: Str = embed "../examples/small.json"
 pub const wren_listing: Str = embed "../examples/wren.json"

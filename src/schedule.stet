@@ -1,10 +1,10 @@
 // Works out when each update starts, is sent and is done.
 part schedule_proofs
 
-import ./campaign { Update }
 import ./car { Car }
 import ./circles
 import ./traffic { Job, is_out_of_room, overloads_no_bus, repeats_no_bus }
+import ./update { Update }
 
 // In seconds from the start of the campaign.
 pub data Times { start: Int = 0, sent: Int = 0, done: Int = 0 }

@@ -1,7 +1,7 @@
 // A slow, plain model of a campaign, which follows it a second at a time. It's written from the
 // rules in README.md, and must share no code with what it checks.
-import ./campaign { Update }
 import ./model { Leg, Model }
+import ./update { Update }
 
 pub data Timed { controller: Size, start: Int, sent: Int, done: Int }
 

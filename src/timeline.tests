@@ -1,9 +1,9 @@
-import ./campaign { Update }
 import ./model { Model }
 import ./proofread
 import ./samples
 import ./stopwatch { seconds_in }
 import ./svg { Element, elements, groups, texts }
+import ./update { Update }
 
 fn bars_in(group: Str) -> List<Element> {
   elements(group, "rect").filter(rect => rect.attributes.has("class"))

@@ -1,7 +1,7 @@
 // Shares out one second of the buses' room among the updates that want it.
-import ./campaign { Update }
 import ./car { Car, bus_speed }
 import ./routes { Hop, Route }
+import ./update { Update }
 
 // An update, with the route that it follows in one trim.
 pub data Job { update: Update, route: Route }

@@ -1,4 +1,3 @@
-import ./campaign { Update }
 import ./model
 import ./page
 import ./plan { Plan }
@@ -6,6 +5,7 @@ import ./readback { as_seen }
 import ./report
 import ./samples
 import ./svg
+import ./update { Update }
 
 const mark = "\u{200e}"
 
