@@ -23,8 +23,7 @@ pub fn parse(car: Car, source: [u8]) -> List<Update> {
   }
 
   campaign = json.decode_strict<Campaign>(source) catch e {
-    path = json_errors.full_path(e, source)
-    fail Mistake { message: "in the campaign: {json_errors.message(path, e)}" }
+    fail json_errors.mistake(:campaign, e, source)
   }
 
   listed = campaign.updates

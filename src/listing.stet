@@ -36,10 +36,7 @@ fn speeds_of(listing: Listing, buses: Names) -> List<Speed>? {
 
 pub fn parse(source: [u8]) -> Car {
   listing = json.decode_strict<Listing>(source) catch e {
-    // The logged path doesn't say which bus a bad speed is for.
-    full = json_errors.full_path(e, source)
-    path = if full.starts_with("speeds.") { full } else { json_errors.unescaped(e.logged_path()) }
-    fail Mistake { message: json_errors.message(path, e) }
+    fail json_errors.mistake(:listing, e, source)
   }
 
   trims = Names("trim", listing.trims)
