@@ -3,16 +3,12 @@ import markup
 import ./car { Car, ControllerId }
 import ./drawing
 import ./geometry { Frame, margin }
-import ./lettering
-import ./pen { Font }
+import ./pen
 import ./routes { Route }
 import ./sheet { Role, Sheet }
+import ./tables { above_heading, font_size, row_padding, swatch_width }
 import ./wording { Phrase }
 
-pub const font_size = 12
-pub const heading_size = 15
-pub const line_height = 17
-const swatch_width = 28
 const key_gap = 28      // between a label and the next swatch
 const max_width = 1400  // So both of a table's columns fit on one screen, however wide the map is.
 
@@ -42,10 +38,8 @@ pub fn Footer.new(car: Car, sheet: Sheet, top: Int, page_width: Int) -> Footer {
 
 // Labels the swatch that starts at x, and moves x on to the next one.
 fn Footer.add_label(edit self, edit x: Int, label: Str) {
-  font = Font { size: font_size, color: pen.soft_ink }
-  x += swatch_width + 8
-  @parts.push(pen.text(x, @bottom + 4, label, font))
-  x += lettering.width(label, font_size) + key_gap
+  @parts.push(tables.key_label(edit x, @bottom + 4, label))
+  x += key_gap
 }
 
 fn Footer.add_key(edit self) {
@@ -75,39 +69,24 @@ data Row { subject: Phrase, color: Text, controllers: Phrase }
 
 fn Footer.add_table(edit self, heading: Str, rows: [Row]) {
   if rows.is_empty() { return }
-  @bottom += 36
-  @parts.push(pen.text(margin, @bottom, heading, Font { size: heading_size, is_bold: true }))
-  @bottom += 8
+  @bottom += above_heading
+  @parts.push(tables.heading(@bottom, heading))
+  @bottom += row_padding
 
   column_width = (@width - 3 * margin) / 2
   for row in rows {
     @parts.push(pen.rule(margin, @width - margin, @bottom))
     subject = @add_lines(margin, column_width, row.subject, row.color)
     names = @add_lines(2 * margin + column_width, column_width, row.controllers, pen.ink)
-    @bottom += max(subject, names) * line_height + 8
+    @bottom += tables.row_height(max(subject, names))
   }
 }
 
 // Returns how many lines the phrase took.
 fn Footer.add_lines(edit self, x: Int, width: Int, phrase: Phrase, color: Str) -> Int {
   lines = phrase.lines(font_size, width)
-  @parts.append(cell(x, @bottom, width, lines, color))
+  @parts.append(tables.cell(x, @bottom, width, lines, color))
   lines.size
-}
-
-// Draws these lines one below another, in a column of this width.
-pub fn cell(x: Int, top: Int, width: Int, lines: [Text], color: Str) -> List<Html> {
-  var parts = List<Html>()
-  for index, line in lines {
-    y = top + (index + 1) * line_height
-
-    // A line may hang halfway across the gap after its column. One that can't be broken to fit in
-    // that is set smaller.
-    scale = min(F64(width + margin / 2) / F64(lettering.width(line, font_size)), 1.0)
-    parts.push(pen.text(x, y, line, Font { size: font_size, color, scale }))
-  }
-
-  parts
 }
 
 fn unreachable_rows(car: Car, sheet: Sheet) -> List<Row> {

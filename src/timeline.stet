@@ -2,18 +2,16 @@
 import markup
 import ./axis { Axis }
 import ./car { Car }
-import ./footer { font_size, heading_size, line_height }
 import ./geometry { margin }
 import ./lettering
 import ./pen { Font }
 import ./plan { Plan, Row, clock }
 import ./schedule { Times }
+import ./tables { above_heading, font_size, line_height, row_padding, swatch_width }
 import ./wording
 
 const gap = 16  // between one time and the next
 const min_bar_width = 3
-const swatch_width = 28
-const row_padding = 8
 const row_middle = 13  // from a row's top to the middle of its first line
 
 // They differ in thickness too, so they can be told apart without color.
@@ -73,17 +71,13 @@ pub fn Timeline.new(car: Car, plan: Plan, top: Int, width: Int) -> Timeline {
 
 // The key to the bars is on the same line.
 fn Timeline.add_title(edit self) {
-  @bottom += 36
-  title = "Update campaign"
-  var parts: List<Html> = [
-    pen.text(margin, @bottom, title, Font { size: heading_size, is_bold: true }),
-  ]
+  @bottom += above_heading
+  var parts: List<Html> = [tables.heading(@bottom, "Update campaign")]
   var x = @columns.axis.x(0)
   for phase in Phase.all {
     parts.push(phase.bar(x, x + swatch_width, @bottom - 4))
-    x += swatch_width + 8
-    parts.push(pen.text(x, @bottom, phase.name, Font { size: font_size, color: pen.soft_ink }))
-    x += lettering.width(phase.name, font_size) + margin
+    parts.push(tables.key_label(edit x, @bottom, phase.name))
+    x += margin
   }
 
   @parts.push("<g class='title'>\n{parts}</g>\n")
@@ -99,7 +93,7 @@ fn Timeline.add_headings(edit self) {
   axis = @columns.axis
   labels = axis.ticks()
     .map(tick => pen.text(axis.x(tick), y, clock(tick), Font { ..font, is_centered: true }))
-  @bottom += line_height + row_padding
+  @bottom += tables.row_height(1)
   @parts.push("<g class='headings'>\n{headings}</g>\n")
   @parts.push("<g class='axis'>\n{labels}{@grid(@bottom - 4, 4, pen.idle)}</g>\n")
 }
@@ -118,9 +112,9 @@ fn Timeline.grid(self, top: Int, height: Int, color: Str) -> List<Html> {
 
 fn Timeline.add_row(edit self, car: Car, row: Row) {
   lines = wording.list(car, [row.job.update.controller]).lines(font_size, @columns.name_width)
-  height = lines.size * line_height + row_padding
+  height = tables.row_height(lines.size)
   rule = pen.rule(margin, @columns.right, @bottom)
-  name = footer.cell(margin, @bottom, @columns.name_width, lines, pen.ink)
+  name = tables.cell(margin, @bottom, @columns.name_width, lines, pen.ink)
   Times { start, sent, done } = row.times
   times = @time_cells([start, sent, done].map(clock), Font { size: font_size })
   grid = @grid(@bottom, height, pen.hairline)
@@ -160,8 +154,8 @@ fn Timeline.add_outcome(edit self, car: Car, plan: Plan) {
   }
 
   for lines in warnings {
-    parts.append(footer.cell(margin, @bottom, width, lines, pen.alarm))
-    @bottom += lines.size * line_height + row_padding
+    parts.append(tables.cell(margin, @bottom, width, lines, pen.alarm))
+    @bottom += tables.row_height(lines.size)
   }
 
   @bottom += line_height
