@@ -92,13 +92,13 @@ fn Footer.add_lines(edit self, x: Int, width: Int, phrase: Phrase, color: Str) -
 fn unreachable_rows(car: Car, sheet: Sheet) -> List<Row> {
   lost = car.all_controllers().filter(id => sheet.roles[id] == :unreachable)
   if lost.is_empty() { return [] }
-  items: List<Text> = if sheet.roles[car.modem] == :absent {
-    ["This trim has no modem"]
+  subject = if sheet.roles[car.modem] == :absent {
+    Phrase { lead: ["This trim has no modem"] }
   } else {
-    ["No route from", wording.name(car, car.modem)]
+    Phrase { lead: ["No route from"], items: [wording.name(car, car.modem)] }
   }
 
-  [Row { subject: Phrase { items }, color: pen.alarm, controllers: wording.list(car, lost) }]
+  [Row { subject, color: pen.alarm, controllers: wording.list(car, lost) }]
 }
 
 // Controllers that get the update from the same bus have the same route, and share a row.

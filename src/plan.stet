@@ -227,11 +227,3 @@ fn dropped_waits(updates: [Update], to_controller: [Route?]) -> List<DroppedWait
 }
 
 pub fn Plan.total(self) -> Int { @rows.map(row => row.times.done).max() else 0 }
-
-// Writes a time as in 0:01:33. The hours may pass 24.
-pub fn clock(seconds: Int) -> Text {
-  "{seconds / 3600}:{(seconds / 60 % 60).zero_pad(2)}:{(seconds % 60).zero_pad(2)}"
-}
-
-expect [0, 59, 3599, 3600, 90061].map(clock)
-  == ["0:00:00", "0:00:59", "0:59:59", "1:00:00", "25:01:01"]

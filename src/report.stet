@@ -2,9 +2,9 @@
 import unicode
 import ./car { Car, TrimId }
 import ./gateways
-import ./plan { Plan, clock }
+import ./plan { Plan }
 import ./routes
-import ./wording
+import ./wording { clock }
 
 // Lines up the columns as `unicode.format_table` would, but keeps the left-to-right marks.
 fn aligned(rows: [List<Text>]) -> Text {
@@ -66,11 +66,8 @@ pub fn write_plan(car: Car, trim: TrimId, plan: Plan) -> Text {
   }
 
   var report = "{car.title(trim)}\n{aligned(rows)}"
-  if not plan.unreachable.is_empty() {
-    report.add("Unreachable: {wording.list(car, plan.unreachable).text()}\n")
-  }
+  outcome = wording.outcome(car, plan)
+  for warning in outcome.warnings { report.add("{warning.text()}\n") }
 
-  for wait in plan.dropped_waits { report.add("{wording.dropped_wait(car, wait).text()}\n") }
-
-  "{report}Total {clock(plan.total())}\n"
+  "{report}{outcome.total}\n"
 }

@@ -5,10 +5,10 @@ import ./car { Car }
 import ./geometry { margin }
 import ./lettering
 import ./pen { Font }
-import ./plan { Plan, Row, clock }
+import ./plan { Plan, Row }
 import ./schedule { Times }
 import ./tables { above_heading, font_size, line_height, row_padding, swatch_width }
-import ./wording
+import ./wording { Outcome, clock }
 
 const gap = 16  // between one time and the next
 const min_bar_width = 3
@@ -65,7 +65,7 @@ pub fn Timeline.new(car: Car, plan: Plan, top: Int, width: Int) -> Timeline {
   timeline.add_title()
   timeline.add_headings()
   for row in plan.rows { timeline.add_row(car, row) }
-  timeline.add_outcome(car, plan)
+  timeline.add_outcome(wording.outcome(car, plan))
   timeline
 }
 
@@ -136,33 +136,16 @@ fn Timeline.bars(self, times: Times) -> List<Html> {
   bars
 }
 
-// Says who's unreachable, which waits were dropped, and then the total.
-fn Timeline.add_outcome(edit self, car: Car, plan: Plan) {
+fn Timeline.add_outcome(edit self, outcome: Outcome) {
   var parts: List<Html> = [pen.rule(margin, @columns.right, @bottom)]
   width = @columns.right - margin
-  var warnings = List<List<Text>>()
-  if not plan.unreachable.is_empty() {
-    label = "Unreachable: "
-    var lines = wording.list(car, plan.unreachable)
-      .lines(font_size, width - lettering.width(label, font_size))
-    lines[0] = "{label}{lines[0]}"
-    warnings.push(lines)
-  }
-
-  for wait in plan.dropped_waits {
-    warnings.push(wording.dropped_wait(car, wait).lines(font_size, width))
-  }
-
-  for lines in warnings {
+  for warning in outcome.warnings {
+    lines = warning.lines(font_size, width)
     parts.append(tables.cell(margin, @bottom, width, lines, pen.alarm))
     @bottom += tables.row_height(lines.size)
   }
 
   @bottom += line_height
-  parts.push(pen.text(margin, @bottom, "Total {clock(plan.total())}", Font {
-    size: font_size,
-    is_bold: true,
-  }))
-
+  parts.push(pen.text(margin, @bottom, outcome.total, Font { size: font_size, is_bold: true }))
   @parts.push("<g class='outcome'>\n{parts}</g>\n")
 }

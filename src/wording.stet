@@ -1,8 +1,9 @@
-// Writes names, and lists and routes of them, so that a reader can tell where each name ends.
+// The words that the pictures and the text reports share. Names, and lists and routes of them, are
+// written so that a reader can tell where each name ends.
 import unicode
 import ./car { BusId, Car, ControllerId }
 import ./lettering
-import ./plan { DroppedWait }
+import ./plan { DroppedWait, Plan }
 import ./routes { Hop }
 
 const punctuation = ascii_set(",>[]")
@@ -36,7 +37,12 @@ pub fn bus(car: Car, id: BusId) -> Text { "[{written(car.buses[id])}]" }
 
 // A list or a route, and any words that lead up to it. Each item but the last is followed by the
 // separator.
-pub data Phrase { lead: List<Text> = [], items: List<Text>, separator: Text = "" }
+pub data Phrase {
+  lead: List<Text> = [],
+  lead_is_label: Bool = false,  // whether the lead has to be on the same line as the first item
+  items: List<Text> = [],
+  separator: Text = "",
+}
 
 pub fn list(car: Car, ids: [ControllerId]) -> Phrase {
   Phrase { items: ids.map(id => name(car, id)), separator: "," }
@@ -48,15 +54,52 @@ pub fn route(car: Car, hops: [Hop]) -> Phrase {
   Phrase { items, separator: " >" }
 }
 
-pub fn dropped_wait(car: Car, wait: DroppedWait) -> Phrase {
+// The lines that end a plan, as text or in a timeline.
+pub data Outcome { warnings: List<Phrase>, total: Text }
+
+// Says who's unreachable, which waits were dropped, and then the total.
+pub fn outcome(car: Car, plan: Plan) -> Outcome {
+  var warnings = List<Phrase>()
+  if not plan.unreachable.is_empty() {
+    warnings.push(Phrase {
+      ..list(car, plan.unreachable),
+      lead: ["Unreachable:"],
+      lead_is_label: true,
+    })
+  }
+
+  for wait in plan.dropped_waits { warnings.push(dropped_wait(car, wait)) }
+
+  Outcome { warnings, total: "Total {clock(plan.total())}" }
+}
+
+fn dropped_wait(car: Car, wait: DroppedWait) -> Phrase {
   Phrase { ..list(car, wait.left_out), lead: [name(car, wait.controller), "goes ahead without"] }
 }
 
-pub fn Phrase.text(self) -> Text { (@lead + [@items.join("{@separator} ")]).join(" ") }
+// Writes a time as in 0:01:33. The hours may pass 24.
+pub fn clock(seconds: Int) -> Text {
+  "{seconds / 3600}:{(seconds / 60 % 60).zero_pad(2)}:{(seconds % 60).zero_pad(2)}"
+}
 
-// Breaks the text between items, and inside one only if it's too wide by itself. A separator stays
-// with the item before it, even if that takes it past the end of the line.
+pub fn Phrase.text(self) -> Text {
+  if @items.is_empty() { return @lead.join(" ") }
+  (@lead + [@items.join("{@separator} ")]).join(" ")
+}
+
+// A label's width is taken from every line, and not just from the one that it's on.
 pub fn Phrase.lines(self, font_size: Int, line_width: Int) -> List<Text> {
+  if not @lead_is_label { return @wrapped(font_size, line_width) }
+  label = "{@lead.join(" ")} "
+  rest = Phrase { items: @items, separator: @separator }
+  var lines = rest.wrapped(font_size, line_width - lettering.width(label, font_size))
+  lines[0].insert(0, label)
+  lines
+}
+
+// Breaks the text between its parts, and inside one only if it's too wide by itself. A separator
+// stays with the item before it, even if that takes it past the end of the line.
+fn Phrase.wrapped(self, font_size: Int, line_width: Int) -> List<Text> {
   space = lettering.width(" ", font_size)
   var lines = List<Text>(), used = 0
   parts = @lead + @items
@@ -99,3 +142,6 @@ expect written(`Display, 15"`) == `"Display, 15"""`
 expect written(`"Eco" switch`) == `"""Eco"" switch"`
 expect written(` "Eco"`) == `" ""Eco"""`
 expect words(" a  b , c ") == [" a ", "b ,", "c "]
+
+expect [0, 59, 3599, 3600, 90061].map(clock)
+  == ["0:00:00", "0:00:59", "0:59:59", "1:00:00", "25:01:01"]

@@ -59,3 +59,12 @@ test "any Hebrew or Arabic character calls for left-to-right marks, and no other
     expect (code, written("A{char}").contains(mark)) == (code, model.is_hebrew_or_arabic(char))
   }
 }
+
+test "a line may break after a lead, but a label stays with the first name and narrows each line" {
+  phrase = Phrase { lead: ["Lost:"], items: ["Door", "Horn", "Roof"], separator: "," }
+  labeled = Phrase { ..phrase, lead_is_label: true }
+  expect phrase.lines(12, 40) == ["Lost:", "Door,", "Horn,", "Roof"]
+  expect labeled.lines(12, 40) == ["Lost: Door,", "Horn,", "Roof"]
+  expect phrase.lines(12, 80) == ["Lost: Door,", "Horn, Roof"]
+  expect labeled.lines(12, 80) == ["Lost: Door,", "Horn,", "Roof"]
+}
