@@ -6,8 +6,11 @@ import ./schedule { Times }
 import ./traffic { Job }
 import ./update { Update }
 
-// The position is the update's in the campaign.
-pub data Row { job: Job, position: Size, times: Times = Times {} }
+// An update that this trim plans, before it has any times. The position is its own in the campaign.
+data Turn { job: Job, position: Size }
+
+// A turn, with the times that it got.
+pub data Row { job: Job, position: Size, times: Times }
 
 // A planned update, and those in its `after` that the trim leaves out, in campaign order.
 pub data DroppedWait { controller: ControllerId, left_out: List<ControllerId> }
@@ -60,6 +63,9 @@ pub fn Plan.new(car: Car, trim: TrimId, updates: [Update]) -> Plan {
     }
   }
 
+  // The times are those of a second-by-second run in which the updates take turns, slowest route
+  // first. No bus is overloaded, each sends exactly its bytes, and none holds any back without
+  // cause.
   claim if succeeds {
     any turns: List<Row> {
       is_permutation(turns, result.rows) and take_turns(car, turns)
@@ -119,79 +125,120 @@ pub fn Plan.new(car: Car, trim: TrimId, updates: [Update]) -> Plan {
   }
 
   found = routes.find(car, trim).to_controller
-  var rows = List<Row>(), unreachable = List<ControllerId>()
-  for position, update in updates {
-    invariant every row in rows {
-      row.position < position
-        and updates[row.position] == row.job.update
-        and found.get(row.job.update.controller) is some(some(route))
-        and route == row.job.route
-    }
-
-    invariant every j in 0..rows.size {
-      every i in 0..j { rows[i].position != rows[j].position }
-    }
-
-    invariant every seen in 0..position {
-      if found.get(updates[seen].controller) is some(some(_)) {
-        any row in rows { row.position == seen }
-      }
-    }
-
-    if found[update.controller] is some(route) {
-      rows.push(Row { job: Job { update, route }, position })
-    } else if car.is_fitted(update.controller, trim) {
-      unreachable.push(update.controller)
-    }
-  }
-
-  rows.sort_by(row => (routes.speed(car, row.job.route), row.position))
-  prove every at in 1..rows.size { rows[at - 1].position != rows[at].position }
-  prove every at in 1..rows.size {
-    gain = routes.speed_of(car, rows[at].job.route) - routes.speed_of(car, rows[at - 1].job.route)
-    gain > 0 or (gain == 0 and rows[at - 1].position < rows[at].position)
-  }
-
-  prove every position, update in updates {
-    if found.get(update.controller) is some(some(_)) {
-      any row in rows { row.position == position }
-    }
-  }
-
-  jobs = rows.map(row => row.job)
-  times = schedule.run(car, jobs) catch deadlock {
-    prove every job in jobs { is_planned(job, updates, found) }
+  turns = in_turn_order(car, updates, found)
+  rows = with_times(car, turns) catch deadlock {
     fail circles.mistake_in_trim(car, trim, deadlock.circle)
   }
 
-  timed = List.filled_by(rows.size, at => Row { ..rows[at], times: times[at] })
-  prove timed.map(row => row.job) == jobs and timed.map(row => row.times) == times
-  prove take_turns(car, timed)
-  prove every at, row in rows { timed[at].position == row.position }
-  prove every first in timed {
-    every second in timed {
-      if schedule.awaits(second.job, first.job) { first.times.done <= second.times.start }
+  Plan {
+    rows: rows.sorted_by(row => (row.times.start, row.position)),
+    unreachable: unreachable(car, trim, updates, found),
+    dropped_waits: dropped_waits(updates, found),
+  }
+}
+
+// The turns are for just those updates that have a route, and follow it.
+spec fn are_routed(turns: [Turn], updates: [Update], to_controller: [Route?]) -> Bool {
+  (every turn in turns {
+    updates.get(turn.position) == turn.job.update
+      and to_controller.get(turn.job.update.controller) is some(some(route))
+      and route == turn.job.route
+  })
+    and every position, update in updates {
+      if to_controller.get(update.controller) is some(some(_)) {
+        any turn in turns { turn.position == position }
+      }
+    }
+}
+
+fn routed(updates: [Update], to_controller: [Route?]) -> List<Turn> {
+  claim are_routed(result, updates, to_controller)
+
+  // No update has two turns.
+  claim every j in 0..result.size {
+    every i in 0..j { result[i].position != result[j].position }
+  }
+
+  var turns = List<Turn>()
+  for position, update in updates {
+    invariant are_routed(turns, updates[..position], to_controller)
+
+    if to_controller[update.controller] is some(route) {
+      turns.push(Turn { job: Job { update, route }, position })
     }
   }
 
-  prove every position, update in updates {
-    if found.get(update.controller) is some(some(_)) {
-      any row in timed { row.position == position }
+  turns
+}
+
+// The slowest route goes first, with ties in campaign order.
+fn in_turn_order(car: Car, updates: [Update], to_controller: [Route?]) -> List<Turn> {
+  claim are_routed(result, updates, to_controller)
+  claim every at in 1..result.size {
+    (first, second) = (result[at - 1], result[at])
+    gain = routes.speed_of(car, second.job.route) - routes.speed_of(car, first.job.route)
+    gain > 0 or (gain == 0 and first.position < second.position)
+  }
+
+  var turns = routed(updates, to_controller)
+  turns.sort_by(turn => (routes.speed(car, turn.job.route), turn.position))
+  prove every at in 1..turns.size { turns[at - 1].position != turns[at].position }
+  turns
+}
+
+// Gives each turn its times. The claims restate those of `schedule.run`, in terms of rows.
+fn with_times(car: Car, turns: [Turn]) -> List<Row> {
+  proved require every turn in turns {
+    traffic.repeats_no_bus(turn.job.route) and schedule.leaves_modem(car, turn.job)
+  }
+
+  claim if succeeds {
+    result.size == turns.size and every at, turn in turns {
+      result[at].job == turn.job and result[at].position == turn.position
     }
   }
 
-  spec turns = timed
-  by_start = timed.sorted_by(row => (row.times.start, row.position))
-  prove every row in by_start { turns.has(row) }
-  prove every row in turns { by_start.has(row) }
-  prove every row in by_start { updates.get(row.position) == row.job.update }
-
-  // So an update that a row is after has a row too, unless it has no route.
-  prove every update in updates {
-    found.get(update.controller) is some(none) or any row in by_start { row.job.update == update }
+  claim if succeeds {
+    schedule.follows_rules(car, result.map(row => row.job), result.map(row => row.times))
   }
 
-  Plan { rows: by_start, unreachable, dropped_waits: dropped_waits(updates, found) }
+  claim if succeeds {
+    every first in result {
+      every second in result {
+        if schedule.awaits(second.job, first.job) { first.times.done <= second.times.start }
+      }
+    }
+  }
+
+  claim if fails {
+    any stuck: List<Job> {
+      schedule.is_deadlock(stuck) and every job in stuck {
+        any turn in turns { turn.job == job }
+      }
+    }
+  }
+
+  jobs = turns.map(turn => turn.job)
+  times = schedule.run(car, jobs)
+  rows = List.filled_by(turns.size, at => Row {
+    job: jobs[at],
+    position: turns[at].position,
+    times: times[at],
+  })
+
+  prove rows.map(row => row.job) == jobs and rows.map(row => row.times) == times
+  rows
+}
+
+fn unreachable(
+  car: Car,
+  trim: TrimId,
+  updates: [Update],
+  to_controller: [Route?],
+) -> List<ControllerId> {
+  updates
+    .map(update => update.controller)
+    .filter(id => to_controller[id] is none and car.is_fitted(id, trim))
 }
 
 spec fn is_dropped(update: Update, awaited: ControllerId, to_controller: [Route?]) -> Bool {
