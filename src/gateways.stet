@@ -100,6 +100,7 @@ fn cut_off_by(
     }
   } by {
     if to_controller[target] is some(route) {
+      // The route itself is the chain that avoids the gateway.
       is_way_around(car, trim, gateway, Chain { hops: route }, target)
     }
   }

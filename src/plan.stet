@@ -139,16 +139,17 @@ pub fn Plan.new(car: Car, trim: TrimId, updates: [Update]) -> Plan {
 
 // The turns are for just those updates that have a route, and follow it.
 spec fn are_routed(turns: [Turn], updates: [Update], to_controller: [Route?]) -> Bool {
-  (every turn in turns {
+  follow_routes = every turn in turns {
     updates.get(turn.position) == turn.job.update
       and to_controller.get(turn.job.update.controller) is some(some(route))
       and route == turn.job.route
-  })
-    and every position, update in updates {
-      if to_controller.get(update.controller) is some(some(_)) {
-        any turn in turns { turn.position == position }
-      }
+  }
+
+  follow_routes and every position, update in updates {
+    if to_controller.get(update.controller) is some(some(_)) {
+      any turn in turns { turn.position == position }
     }
+  }
 }
 
 fn routed(updates: [Update], to_controller: [Route?]) -> List<Turn> {
@@ -161,8 +162,6 @@ fn routed(updates: [Update], to_controller: [Route?]) -> List<Turn> {
 
   var turns = List<Turn>()
   for position, update in updates {
-    invariant are_routed(turns, updates[..position], to_controller)
-
     if to_controller[update.controller] is some(route) {
       turns.push(Turn { job: Job { update, route }, position })
     }
@@ -182,7 +181,6 @@ fn in_turn_order(car: Car, updates: [Update], to_controller: [Route?]) -> List<T
 
   var turns = routed(updates, to_controller)
   turns.sort_by(turn => (routes.speed(car, turn.job.route), turn.position))
-  prove every at in 1..turns.size { turns[at - 1].position != turns[at].position }
   turns
 }
 
@@ -220,14 +218,11 @@ fn with_times(car: Car, turns: [Turn]) -> List<Row> {
 
   jobs = turns.map(turn => turn.job)
   times = schedule.run(car, jobs)
-  rows = List.filled_by(turns.size, at => Row {
+  List.filled_by(turns.size, at => Row {
     job: jobs[at],
     position: turns[at].position,
     times: times[at],
   })
-
-  prove rows.map(row => row.job) == jobs and rows.map(row => row.times) == times
-  rows
 }
 
 fn unreachable(

@@ -119,6 +119,8 @@ pub fn run(car: Car, jobs: [Job]) -> List<Times> {
   awaited = jobs.map(job => awaited_by(jobs, job.update))
   var progress = jobs.map(job => Progress { left: job.update.bytes }), now = 0
   spec var history = History { seconds: [] }
+
+  // Before the first second, no rule can have been broken.
   proof starts_fair(car, jobs, progress, history)
   while progress.any(of_job => of_job.left > 0) {
     invariant progress.size == jobs.size and history.seconds.size == now

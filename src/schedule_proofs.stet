@@ -173,6 +173,7 @@ proof fn stays_fair_to(car: Car, jobs: [Job], history: History, pass: Pass, at: 
   longer = extended(history, pass.rates, pass.seconds)
   prove has_waited(jobs, pass.after, at) by {
     if pass.after[at].left != jobs[at].update.bytes {
+      // A job that has started wasn't held then, and this pass doesn't change that.
       holds_stay(car, jobs, pass, at, pass.after[at].times.start)
     }
   }
@@ -185,6 +186,7 @@ proof fn stays_fair_to(car: Car, jobs: [Job], history: History, pass: Pass, at: 
   prove every second in pass.now..pass.now + pass.seconds {
     did_its_most(car, jobs, pass.after, at, second, pass.rates)
   } by {
+    // Nothing that holds the job back changes during the pass.
     does_its_most(car, jobs, pass, at, second)
   }
 

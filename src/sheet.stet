@@ -167,6 +167,8 @@ fn links_others_of_each(car: Car, trim: TrimId) -> List<Bool> {
   var links = List<Bool>()
   for id, controller in car.controllers {
     invariant links.size == id
+
+    // The answers so far are right.
     invariant every done in 0..id { links[done] == shares_two_buses(car, trim, done) }
 
     shared = controller.buses.filter(bus => members[bus].any(other => other != id))
@@ -179,6 +181,8 @@ fn links_others_of_each(car: Car, trim: TrimId) -> List<Bool> {
     }
 
     has_two = shared.any(bus => bus != shared[0])
+
+    // Two of the shared buses differ exactly when one differs from the first.
     prove has_two == shares_two_buses(car, trim, id)
     links.push(has_two)
   }
