@@ -1,55 +1,126 @@
 # busmap
 
-Draws a car's data buses as horizontal bars with its controllers tapping into them, and traces the
-route that an update takes from the modem to each. It writes one SVG file, with a sheet for each
-trim level. It can also plan an update campaign: when each gateway may restart, and how long the car
-stays parked.
+busmap is for the people at a carmaker who send software updates to its cars. It shows how an update
+reaches each of a model's controllers, which gateways it depends on, and which controllers it can't
+reach. It can also plan a campaign of several updates, and say how long the car has to stay parked.
 
-    stet build -o tmp/busmap
-    tmp/busmap examples/kestrel.json -o tmp/kestrel.svg               # every trim's sheet
-    tmp/busmap examples/kestrel.json --trim Touring > tmp/touring.svg # just one
-    tmp/busmap examples/small.json --routes                           # the routes, as text
-    tmp/busmap examples/wren.json --campaign examples/spring.json -o tmp/spring.svg # with timelines
-    tmp/busmap examples/wren.json --campaign examples/spring.json --plan            # as text
+- A **controller** is one of the car's computers, such as the one that works the lights.
+- A **bus** is a data line that several controllers share.
+- A **gateway** is a controller that forwards data between all of its buses, in both directions.
+- The **modem** is the controller that receives updates from outside the car.
+- A **route** is the way that an update takes from the modem to a controller. It crosses as few
+  gateways as it can.
+- A **trim** is a version of the model, which may lack some of the controllers.
 
-It exits with 1 for a mistake in the listing or the campaign, and with 2 for a wrong option or a file
-that it can't read or write. An unreachable controller is a finding and not an error.
+## Drawing a map
 
-`--out` won't replace a file that may be a listing or a campaign, and exits with 2. That's any file
-with the byte for `{` anywhere in it, unless it begins with `<svg`. So other files that have a `{` are
-refused too, even a saved `--routes` or `--plan` with one in a name, and have to be deleted first.
-No other file is spared. So a listing is replaced if it has lost every `{`, begins with `<svg`, or is in
-an encoding that spells `{` in another way, such as EBCDIC or UTF-7.
-
-## The listing
-
-A JSON file, or `-` for standard input:
+You describe a model in a JSON file, called its listing. This one is `examples/small.json`:
 
 ```json
 {
   "model": "Wren",
   "modem": "Modem",
   "trims": ["Base", "Plus"],
-  "buses": ["Backbone", "Body CAN"],
+  "buses": ["Backbone", "Body CAN", "Door LIN"],
   "controllers": [
     {"name": "Modem", "buses": ["Backbone"]},
-    {"name": "Gateway", "buses": ["Backbone", "Body CAN"], "forwards": true, "trims": ["Plus"]},
-    {"name": "Lights", "buses": ["Body CAN"]}
+    {"name": "Radio", "buses": ["Backbone"]},
+    {"name": "Gateway", "buses": ["Backbone", "Body CAN"], "forwards": true},
+    {"name": "Lights", "buses": ["Body CAN", "Door LIN"]},
+    {"name": "Door", "buses": ["Body CAN", "Door LIN"], "forwards": true, "trims": ["Plus"]},
+    {"name": "Mirror", "buses": ["Door LIN"]}
   ]
 }
 ```
+
+From the top of the project, build the program and draw the listing:
+
+    stet build -o tmp/busmap
+    tmp/busmap examples/small.json --out tmp/small.svg
+
+Open `tmp/small.svg` in a browser. It has a sheet for each trim, on which the buses are horizontal bars
+and the controllers are boxes that tap into them. To get the same routes as text, run:
+
+    tmp/busmap examples/small.json --routes
+
+It prints:
+
+    Wren: Base
+    Modem    modem
+    Radio    0 gateways   Modem > [Backbone]
+    Gateway  0 gateways   Modem > [Backbone]
+    Lights   1 gateway    Modem > [Backbone] > Gateway > [Body CAN]
+    Mirror   unreachable
+    Gateway is the only way to Lights
+
+    Wren: Plus
+    Modem    modem
+    Radio    0 gateways  Modem > [Backbone]
+    Gateway  0 gateways  Modem > [Backbone]
+    Lights   1 gateway   Modem > [Backbone] > Gateway > [Body CAN]
+    Door     1 gateway   Modem > [Backbone] > Gateway > [Body CAN]
+    Mirror   2 gateways  Modem > [Backbone] > Gateway > [Body CAN] > Door > [Door LIN]
+    Gateway is the only way to Lights, Door, Mirror
+    Door is the only way to Mirror
+
+Base has no Door, and Lights doesn't forward, so no update can reach that trim's Mirror.
+`examples/kestrel.json` is a listing of a more realistic size.
+
+## Options and exit codes
+
+The command takes the listing's file, or `-` to read it from standard input.
+
+| Option | What it does |
+|-|-|
+| `-t`, `--trim NAME` | Shows only this trim. |
+| `-r`, `--routes` | Lists the routes as text, in place of the picture. |
+| `--campaign FILE` | Plans the updates in this file, and adds a timeline to each sheet. |
+| `--plan` | Lists the campaign's plan as text, in place of the picture. |
+| `-o`, `--out FILE` | Saves to this file, in place of printing. |
+
+It exits with 1 for a mistake in the listing or the campaign, which includes a file that isn't JSON.
+It exits with 2 for a wrong option, or a file that it can't read or write. An unreachable controller
+is a finding and not an error.
+
+`--out` won't replace a file that may be a listing or a campaign, and exits with 2. That's any file
+with the byte for `{` anywhere in it, unless it begins with `<svg`. So other files that have a `{` are
+refused too, even a saved `--routes` or `--plan` with one in a name, and have to be deleted first.
+No other file is spared. So a listing or a campaign is replaced if it has lost every `{`, begins with
+`<svg`, or is in an encoding that spells `{` in another way, such as EBCDIC or UTF-7.
+
+## Writing a listing
 
 A controller forwards only if it says so, and is in every trim unless it names some. A model without
 `trims` has one, called Standard. Unknown fields, and names that are repeated or aren't listed, are
 refused.
 
-A listing may also have `"speeds": {"Backbone": 100000, "Body CAN": 10000}`, in bytes a second, which
-has to name every bus once. A route is as fast as its slowest bus, and among equally short routes the
-fastest wins.
+A listing may also have `"speeds": {"Backbone": 100000, "Body CAN": 10000}`, as `examples/wren.json`
+does. They're in bytes a second, and have to name every bus once. A route is as fast as its slowest
+bus, and among equally short routes the fastest wins.
+
+## Reading a sheet
+
+- A **dot** is a connection. A tap hops over any bar that it doesn't join.
+- **Colors and arrows** are the routes, and the color says how many gateways they've crossed so far.
+  Gray wiring is on no route.
+- An **orange** box is a gateway that's the only way to some controllers. A **pale yellow** one is
+  on routes too, but there's a way around it.
+- A **spare gateway**, with a yellow outline, has a route but no route crosses it, and at least two
+  of its buses each join another controller of this trim, which may be the modem. "Spare" means no
+  more than that, and doesn't promise that it could stand in for any gateway. Any other gateway that
+  has a route, but that no route crosses, looks like a controller that doesn't forward.
+- A **red, dashed** box is unreachable. A **dotted** one holds the place of a controller that this
+  trim lacks.
+- The tables below the map give each route, and who would be cut off if each gateway failed.
+- With `--campaign`, a **timeline** below them has the plan's rows. A bar is thick and dark while the
+  update is being sent, and thin and orange while the controller restarts. Each sheet has its own
+  time scale. Below the rows are the plan's unreachable list, its "goes ahead without" lines and its
+  total.
 
 ## Planning a campaign
 
-`--campaign FILE` needs a listing that has speeds, and reads a JSON file with at least one update:
+A campaign is a JSON file with at least one update, and needs a listing that has speeds. This one is
+`examples/spring.json`:
 
 ```json
 {
@@ -59,6 +130,23 @@ fastest wins.
   ]
 }
 ```
+
+In `examples/wren.json`, Lights is behind Gateway. To plan the campaign for that car, run:
+
+    tmp/busmap examples/wren.json --campaign examples/spring.json --plan
+
+It prints:
+
+    Wren: Standard
+    Controller  Start    Sent     Done     Slowest bus
+    Lights      0:00:00  0:01:00  0:01:00  [Body CAN]
+    Gateway     0:01:00  0:01:03  0:01:33  [Backbone]
+    Total 0:01:33
+
+Rows go by start, and then in campaign order. Of equally slow buses, the one nearest the modem is
+named. The campaign's unreachable controllers, if any, are listed before the total, in campaign order.
+Without `--plan`, the plan is drawn as a timeline on the trim's sheet. Neither option goes with
+`--routes`.
 
 `restart` is in seconds, and is 0 if it's left out. Speeds, bytes and restarts are whole numbers from
 1 (0 for `restart`) to 1,000,000,000,000. Unknown fields, and controllers that are repeated or aren't
@@ -75,17 +163,6 @@ listed, are refused. Each trim gets its own plan:
 - An update **starts** at the beginning of the first second in which it sends a byte. It's **sent** at
   the end of the last, and **done** `restart` seconds later. Restarting uses no bus. The modem's own
   update starts and is sent the moment it's ready.
-
-`--plan` prints the plans in place of the picture. Neither option goes with `--routes`.
-
-    Wren: Standard
-    Controller  Start    Sent     Done     Slowest bus
-    Lights      0:00:00  0:01:00  0:01:00  [Body CAN]
-    Gateway     0:01:00  0:01:03  0:01:33  [Backbone]
-    Total 0:01:33
-
-Rows go by start, and then in campaign order. Of equally slow buses, the one nearest the modem is
-named. The campaign's unreachable controllers, if any, are listed before the total, in campaign order.
 
 ### Putting an update after others
 
@@ -118,23 +195,7 @@ command exits with 1, though `--trim` can still plan the others:
 
     busmap: in the trim "Standard", updates wait in a circle: "Lights" is after "Gateway", which passes on the update for "Lights"
 
-## Reading a sheet
-
-- A **dot** is a connection. A tap hops over any bar that it doesn't join.
-- **Colors and arrows** are the routes, and the color says how many gateways they've crossed so far.
-  Gray wiring is on no route.
-- An **orange** box is a gateway that's the only way to some controllers. A **pale yellow** one is
-  on routes too, but there's a way around it.
-- A **spare gateway**, with a yellow outline, has a route but no route crosses it, and at least two
-  of its buses each join another controller of this trim, which may be the modem. "Spare" means no
-  more than that, and doesn't promise that it could stand in for any gateway. Any other gateway that
-  has a route, but that no route crosses, looks like a controller that doesn't forward.
-- A **red, dashed** box is unreachable. A **dotted** one holds the place of a controller that this
-  trim lacks.
-- The tables below the map give each route, and who would be cut off if each gateway failed.
-- With `--campaign`, a **timeline** below them has the plan's rows. A bar is thick and dark while the
-  update is being sent, and thin and orange while the controller restarts. Each sheet has its own
-  time scale. Below the rows are the plan's unreachable list, its dropped waits and its total.
+## How names are written
 
 In the tables, the timeline, tooltips, `--routes` and `--plan`, a name is put in double quotes if it
 contains `,`, `>`, `[` or `]`, or begins with `"`. Inside the quotes each `"` is doubled, and a bus's
@@ -149,7 +210,9 @@ right-to-left script, such as Syriac, Thaana or N'Ko, so a list that has one can
 
 ## What's proved, and what's tested
 
-Proved, for each trim of any network that has been read:
+`stet prove --thorough` checks the proofs, and `stet test --thorough --scripts` runs the tests.
+
+These are proved for each trim of any listing that has been read:
 - Each route, to a controller or to a bus, starts at the modem, follows real connections, and passes
   only through forwarding controllers that the trim has. No other route there crosses fewer
   gateways, and a controller or a bus lacks a route only if there is none.
@@ -169,12 +232,12 @@ Proved, for each trim of any network that has been read:
 - The rectangle that a controller's box gets on its sheet depends on the listing alone, and not on
   the trim or on `--trim`.
 
-Proved, for each trim's plan of any campaign that has been read:
+These are proved for each trim's plan of any campaign that has been read:
 - It has one row for each update that has a route, and no others. Each update follows its route.
 - No gateway, nor the modem, starts its update until every update that passes through it is done.
 - No update starts until every planned update that its `after` names is done.
-- Any other update of the campaign that a planned one is after is among that one's dropped waits. No
-  update that's planned is named there as left out.
+- If a planned update is after one that the trim leaves out, the plan records that it goes ahead
+  without that one. It never records that an update is left out when it's planned.
 - The plan's times are those of a second-by-second run in which no bus carries more than its speed,
   and each update sends exactly its bytes.
 - In that run the updates take turns slowest route first, with ties in campaign order. One holds
@@ -183,46 +246,44 @@ Proved, for each trim's plan of any campaign that has been read:
 
 Those proofs don't cover how the answers are drawn or printed, or that each title is over the right
 trim's map or plan. They leave out a plan's total, its list of unreachable controllers, the order of
-its dropped waits, and that it lists no more of those than it should. And they don't rule out a crash,
-or show that a run ends.
+its "goes ahead without" lines, and that it has no more of those than it should. And they don't rule
+out a crash, or show that a run ends.
 
-Checked before every picture is drawn: each bus has a row to itself, and no two controllers, with
-their taps, share a cell of the layout's grid. It's proved that any layout which passes also keeps
-their boxes, and the lines that their taps follow, apart in pixels. That the search always finds
-such a layout is only tested.
+Before it draws any picture, the program checks that each bus has a row to itself, and that no two
+controllers, with their taps, share a cell of the layout's grid. It's proved that any layout which
+passes also keeps their boxes, and the lines that their taps follow, apart in pixels. That the search
+always finds such a layout is only tested.
 
-Only tested:
-- Reading the listing and the campaign, and that a message spells a name plainly, on one line.
-- That `--out` refuses to overwrite a listing or a campaign, with random typos, in UTF-8, UTF-16,
-  UTF-32 and Latin-1. It's proved that the old file is checked before every save, but not that the
-  check recognizes them.
-- Reading the names in `after`, refusing lists that go round in a circle whatever the trim, and which
-  controllers a message about a circle names.
-- The SVG. The tests read it back for random networks of up to five trims, both from the command
-  itself and with a rougher layout that has more crossings. They check:
-  - that each controller has its box, and where the boxes, bars, taps, dots, hops and arrows are
-  - the fills, outlines, route colors, captions, tooltips, key, tables and the count under the title,
-    against a plain model that shares no routing code with the program
-  - that the tables' lines break only between names, unless a name is too wide for its column
-  - that the tables' text keeps to its columns, and to the sheet's leftmost 1,400 pixels
-  - that each label in the key is clear of the next swatch
-  - that no sheet covers another, and that `--trim` gives the same sheet as the whole page does
-- The text of `--routes`, and which of two equally short and fast routes is taken, against the same
-  model.
-- The text of `--plan`, with the order of its rows, its unreachable list, its dropped waits and its
-  total, against a model that follows every second and every byte.
-- The timeline, which the tests read back: its rows, its bars against the axis's labels, the lines
-  below them, that no text touches another or passes 1,400 pixels, and that the rest of the sheet is
-  unchanged.
-- That planning 150 updates takes under a second, however long they last and however long their
-  `after` lists are. It takes about 0.01 seconds, though a picture still has to wait for its
-  layout.
-- That each list and route, on a sheet or in `--routes`, reads back into its names. The tests draw
-  names that are full of commas, brackets, quotes and spaces.
-- That each Hebrew or Arabic name is between its marks, and that they move no column or line break.
-  No test shows them in a viewer.
-- How tidy the layout is. It comes from a search, which matches an exhaustive one's crossings on
-  small networks, but may miss the best order on large ones. A car with 150 controllers takes about
-  3 seconds. It can take 20 seconds or more if many controllers each join dozens of buses.
+The rest is only tested:
+- **Reading the files.** The tests check that a listing and a campaign are read correctly, and that
+  their mistakes are refused, including `after` lists that go round in a circle. They check that a
+  message is one line and spells its names plainly, and that a circle which it names is a real one.
+- **Sparing the inputs.** It's proved that `--out` checks the old file before every save, but not that
+  the check recognizes a listing or a campaign. The tests try it on both, with random typos, in UTF-8,
+  UTF-16, UTF-32 and Latin-1.
+- **The picture.** The tests read the SVG back for random networks of up to five trims. They check
+  where each box, bar, tap, dot, hop and arrow is. They compare the colors, captions, tooltips, key and
+  tables with a plain model that shares no routing code with the program. They also check that the
+  tables and the key keep to their space, that lines break where they should, that no sheet covers
+  another, and that `--trim` gives the same sheet as the whole page does.
+- **The text of `--routes`.** It's compared with the same model, which also says which of two equally
+  short and fast routes is taken.
+- **The text of `--plan`.** Its rows, their order and the lines below them are compared with a model
+  that follows every second and every byte.
+- **The timeline.** The tests read back its rows and the lines below them, and measure its bars against
+  its axis. They check that no text touches another or runs past the edge, and that the rest of the
+  sheet is unchanged.
+- **Odd names.** The tests use names that are full of commas, brackets, quotes and spaces, and check
+  that each list and route, on a sheet or in `--routes`, reads back into its names. They check that each
+  Hebrew or Arabic name is between its left-to-right marks, which move no column or line break.
+- **How tidy the layout is.** It comes from a search, which finds as few crossings as an exhaustive one
+  on the small networks that are tested. It may miss the best order on large ones.
+- **Speed.** A test checks that planning 150 updates takes under a second, however long they last and
+  however long their `after` lists are. Drawing a car with 150 controllers takes about 3 seconds, and
+  can take 20 or more if many of them each join dozens of buses.
 
-Text widths are estimates, and no test draws the text in a real font.
+No test shows a picture in a viewer or draws its text in a real font, and the widths of text are
+estimates.
+
+Each module's tests are beside it in `src/`. The tests of the whole command are in `src/main.tests` and
+in `src/command/`, which has a file for each subject. The scripts in `test/` run the built program.
