@@ -1,5 +1,5 @@
-// A slow, plain model of one trim's updates, written from the rules in NOTES.md. It must share no
-// code with what it checks.
+// A slow, plain model of one trim's updates, written from the rules in README.md and NOTES.md. It
+// must share no code with what it checks.
 import ./car { Car }
 import ./readback
 
