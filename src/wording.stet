@@ -103,9 +103,10 @@ fn Phrase.wrapped(self, font_size: Int, line_width: Int) -> List<Text> {
   space = lettering.width(" ", font_size)
   var lines = List<Text>(), used = 0
   parts = @lead + @items
-  for index, item in parts {
+  last = parts.size - 1
+  for index, item in take parts {
     var pieces = if lettering.width(item, font_size) <= line_width { [item] } else { words(item) }
-    if @lead.size <= index < parts.size - 1 { pieces[pieces.size - 1].add(@separator) }
+    if @lead.size <= index < last { pieces[pieces.size - 1].add(@separator) }
     for piece in pieces {
       width = lettering.width(piece, font_size)
       if edit lines.last() is some(line) and used + space + width <= line_width {
